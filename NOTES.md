@@ -1,0 +1,15 @@
+# Notes
+
+## Open questions
+- **Is the limit six orders or six restaurants?** It's taken as six orders. A restaurant may have several of them, and each takes its own share.
+- **What is a contract cap, and who pays what it cuts off?** It's taken as the most that one order may be charged. The cooperative's subsidy pays the rest, so one restaurant's contract never raises another's bill.
+- **May sharing cost a restaurant more than riding alone?** It can on a one-way run whose orders lead in opposite directions. The spec only asks to show the price alone, so the bill shows the loss, and only a cap limits it.
+
+## Rules that must always hold
+1. The restaurants' charges and the cooperative's subsidy add up to the courier's pay, to the cent.
+2. A cap never reduces the courier's pay, and never raises anyone else's charge.
+3. No order is charged more than its cap or its share, or less than nothing.
+4. Every priced route collects each of its orders before delivering it, leaves none behind, and never overfills the bag.
+5. Every priced route is the best one: no other route for those orders is quicker.
+6. An order's share is what it adds to the pay, averaged over every order of joining, to within a cent.
+7. Identical orders on identical terms pay the same, within a cent.
