@@ -49,3 +49,7 @@ pub fn Group.without(self, order: OrderId) -> Group {
 
   Group { index: @index & ~(1 << order) }
 }
+
+pub proof fn same_members(a: Group, b: Group) {
+  claim if every order in 0..max_orders { a.has(order) == b.has(order) } { a == b }
+}
