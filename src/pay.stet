@@ -3,6 +3,10 @@
 pub type Money = Decimal(2)
 pub type Amount = Money where it >= 0, "can't be negative"
 
+// Sharing adds up cents over 720 orders of joining, and that sum has to fit in an Int.
+pub const max_pay: Money = 100_000_000_000_000
+pub type Pay = Money where 0 <= it <= max_pay
+
 pub data Rates {
   per_run: Amount = 0,
   per_order: Amount = 0,
@@ -10,7 +14,7 @@ pub data Rates {
   minimum: Amount = 0,  // The least that a run pays, however short it is.
 }
 
-// The pay doesn't fit in a Money.
+// The pay would be over max_pay.
 pub data TooLarge {}
 
 const seconds_per_hour = 3600
@@ -22,8 +26,8 @@ pub spec fn Rates.cents_owed(self, order_count: Int, seconds: Int) -> Int {
 }
 
 // A part of a cent is rounded up, in the courier's favor. With no orders there's no run to pay for.
-pub fn Rates.pay_for(self, order_count: Size, seconds: Size) -> Amount {
-  claim fails == (@cents_owed(order_count, seconds) > Int.max_value())
+pub fn Rates.pay_for(self, order_count: Size, seconds: Size) -> Pay {
+  claim fails == (@cents_owed(order_count, seconds) > max_pay.units)
   claim if succeeds { result.units == @cents_owed(order_count, seconds) }
 
   // The courier never rides for less than the hourly rate.
@@ -33,6 +37,7 @@ pub fn Rates.pay_for(self, order_count: Size, seconds: Size) -> Amount {
 
   for_time = (i128(@per_hour.units) * seconds + seconds_per_hour - 1) / seconds_per_hour
   earned = i128(@per_order.units) * order_count + @per_run.units + for_time
-  cents = Int.of(earned) else fail TooLarge {}
-  max(Money.units(cents), @minimum)
+  cents = max(earned, i128(@minimum.units))
+  if cents > max_pay.units { fail TooLarge {} }
+  Money.units(Int(cents))
 }

@@ -9,8 +9,8 @@ test "a part of a cent goes to the courier" {
   expect rates.pay_for(2, 1802) == 14.51
 }
 
-test "pay that's too large to hold is refused" {
-  most = Money.units(Int.max_value())
-  expect Rates { per_hour: most }.pay_for(1, 3600) == most
-  expect Rates { per_hour: most }.pay_for(1, 3601) fails TooLarge {}
+test "pay that's too large to share is refused" {
+  expect Rates { per_hour: max_pay }.pay_for(1, 3600) == max_pay
+  expect Rates { per_hour: max_pay }.pay_for(1, 3601) fails TooLarge {}
+  expect Rates { per_hour: Money.units(Int.max_value()) }.pay_for(1, 3601) fails TooLarge {}
 }
