@@ -41,8 +41,12 @@ pub fn Roads.between(names: [Text], travel: TravelTimes) -> Roads {
 }
 
 // A place that was named several times always gets its first spot.
+pub spec fn Roads.is_spot_of(self, spot: Spot, name: Str) -> Bool {
+  @names.get(spot) == name and every earlier in 0..spot { @names.get(earlier) != name }
+}
+
 pub fn Roads.spot(self, name: Str) -> Spot {
-  claim @names.get(result) == name
+  claim @is_spot_of(result, name)
 
   @names.find_where(each => each == name) else panic("the roads were built for this place")
 }

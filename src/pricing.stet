@@ -1,0 +1,84 @@
+// Prices the best route for every subset of a run's orders. Nothing here knows about contracts.
+import ./groups { Group, max_orders }
+import ./pay { Pay, Rates }
+import ./problems { Problem }
+import ./roads { Roads, TravelTimes }
+import ./routes { Job, Route, Trip }
+
+pub data Courier {
+  start: Text,
+  round_trip: Bool = false,  // Whether the ride back to the start is part of the run.
+  bag_capacity: u32,
+  rates: Rates,
+}
+
+pub data Delivery { pickup: Text, dropoff: Text, size: u32 }
+
+// Routes and prices are listed by their group's index.
+pub type PriceList {
+  pub readonly roads: Roads,
+  pub readonly job: Job,
+  pub readonly rates: Rates,
+  pub readonly routes: List<Route>,
+  pub readonly prices: List<Pay>,
+}
+  claim @routes.size == 1 << @job.trips.size and @prices.size == @routes.size
+  claim every index, route in @routes { @job.is_best(Group { index }, route) }
+  claim every index, price in @prices {
+    price.units == @rates.cents_owed(Group { index }.size(), @routes[index].seconds)
+  }
+
+// The list was worked out for this courier and these deliveries.
+pub spec fn PriceList.is_for(self, courier: Courier, deliveries: [Delivery]) -> Bool {
+  @rates == courier.rates
+    and @job.seconds == @roads.seconds
+    and @roads.is_spot_of(@job.start, courier.start)
+    and @job.is_round_trip == courier.round_trip
+    and @job.bag_capacity == courier.bag_capacity
+    and @job.trips.size == deliveries.size
+    and every order, trip in @job.trips {
+      @roads.is_spot_of(trip.pickup, deliveries[order].pickup)
+        and @roads.is_spot_of(trip.dropoff, deliveries[order].dropoff)
+        and trip.size == deliveries[order].size
+    }
+}
+
+pub fn PriceList.new(courier: Courier, deliveries: [Delivery], travel: TravelTimes) -> PriceList {
+  claim if succeeds { result.is_for(courier, deliveries) }
+
+  if deliveries.size > max_orders { fail Problem.too_many_orders(deliveries.size) }
+  if deliveries.find_where(delivery => delivery.size > courier.bag_capacity) is some(order) {
+    fail Problem.too_big_for_bag(order)
+  }
+
+  var names: List<Text> = [courier.start]
+  for delivery in deliveries { names.extend([delivery.pickup, delivery.dropoff]) }
+  roads = Roads.between(names, travel)
+  job = Job {
+    seconds: roads.seconds,
+    start: roads.spot(courier.start),
+    is_round_trip: courier.round_trip,
+    bag_capacity: courier.bag_capacity,
+    trips: deliveries.map(delivery => Trip {
+      pickup: roads.spot(delivery.pickup),
+      dropoff: roads.spot(delivery.dropoff),
+      size: delivery.size,
+    }),
+  }
+
+  routes = job.best_routes()
+  var prices = List<Pay>()
+  for index, route in routes {
+    price = courier.rates.pay_for(Group { index }.size(), route.seconds) catch pay.TooLarge(_) {
+      fail Problem.pay_too_large
+    }
+
+    prices.push(price)
+  }
+
+  PriceList { roads, job, rates: courier.rates, routes, prices }
+}
+
+// The group may only have orders of this run.
+pub fn PriceList.route(self, group: Group) -> read Route { @routes[group.index] }
+pub fn PriceList.price(self, group: Group) -> Pay { @prices[group.index] }
