@@ -1,0 +1,41 @@
+// One street, with homes 10, 20 and 50 minutes from the market. A minute costs 30 cents.
+fn from_market(orders: [Order]) -> Run {
+  minutes = [0, 10, 20, 50]
+  Run {
+    courier: Courier { start: "Market", bag_capacity: 6, rates: pay.Rates { per_hour: 18 } },
+    travel: TravelTimes {
+      places: ["Market", "Near", "Middle", "Far"],
+      seconds: minutes.map(from => minutes.map(to => u32(60 * (from - to).abs()))),
+    },
+    orders,
+  }
+}
+
+fn to(dropoff: Str, cap: Amount? = none, restaurant: Str = "Diner") -> Order {
+  Order { restaurant, pickup: "Market", dropoff, cap }
+}
+
+fn Bill.charges(self) -> List<Money> { @lines.map(line => line.charge) }
+
+test "a nearby order pays less than an even split" {
+  bill = split(from_market([to("Near"), to("Middle"), to("Far")]))
+  expect bill.courier_pay == 15 and bill.subsidy == 0
+  expect bill.charges() == [1.00, 2.50, 11.50]
+  expect bill.lines.map(line => line.alone) == [3.00, 6.00, 15.00]
+}
+
+test "the cooperative pays what a cap cuts off, and nobody else does" {
+  bill = split(from_market([to("Near"), to("Middle", cap: 2.50), to("Far", cap: 10)]))
+  expect bill.courier_pay == 15 and bill.subsidy == 1.50
+  expect bill.charges() == [1.00, 2.50, 10.00]
+}
+
+test "the courier is paid in full when every order rides free" {
+  bill = split(from_market([to("Near", cap: 0), to("Far", cap: 0)]))
+  expect bill.courier_pay == 15 and bill.subsidy == 15
+}
+
+test "a run with no orders costs nothing" {
+  bill = split(from_market([]))
+  expect bill.courier_pay == 0 and bill.subsidy == 0 and bill.lines.is_empty()
+}
