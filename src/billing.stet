@@ -1,5 +1,5 @@
 // The library's entry point: `split` divides a run's cost among its orders.
-import ./groups { Group, nobody }
+import ./groups { Group, OrderId, nobody }
 import ./pay { Amount, Money }
 import ./pricing { Courier, Delivery, PriceList }
 import ./roads { TravelTimes }
@@ -48,6 +48,14 @@ pub fn Run.deliveries(self) -> List<Delivery> { @orders.map(order => order.deliv
 pub fn split(run: Run) -> Bill {
   claim if succeeds { result.lines.map(line => line.order) == run.orders }
   claim if succeeds { result.price_list.is_for(run.courier, run.deliveries()) }
+
+  // Caps have no part in the prices, or in whether the run is accepted.
+  claim if PriceList(run.courier, run.deliveries(), run.travel) returns list {
+    succeeds and identical(result.price_list, list)
+  } else {
+    fails
+  }
+
   claim if succeeds {
     result.courier_pay == result.price_list.price(Group.first(run.orders.size))
   }
@@ -76,4 +84,29 @@ pub fn split(run: Run) -> Bill {
   }
 
   Bill { courier_pay: price_list.price(Group.first(run.orders.size)), lines, subsidy, price_list }
+}
+
+// Whatever caps two runs' orders have, the courier's pay and every share are the same.
+pub proof fn caps_leave_pay_and_shares_alone(run: Run, other: Run) {
+  require run.courier == other.courier, run.travel == other.travel
+  require run.deliveries() == other.deliveries()
+
+  claim if split(run) returns bill and split(other) returns other_bill {
+    bill.courier_pay == other_bill.courier_pay
+      and bill.lines.map(line => line.share) == other_bill.lines.map(line => line.share)
+  }
+}
+
+pub proof fn identical_orders_pay_the_same(run: Run, a: OrderId, b: OrderId) {
+  require a < run.orders.size, b < run.orders.size
+  require run.orders[a] == Order { ..run.orders[b], restaurant: run.orders[a].restaurant }
+
+  claim if split(run) returns bill {
+    (bill.lines[a].charge.units - bill.lines[b].charge.units).abs() <= 1
+  }
+
+  if split(run) returns bill {
+    pricing.twins_are_interchangeable(bill.price_list, a, b)
+    pricing.twins_are_interchangeable(bill.price_list, b, a)
+  }
 }

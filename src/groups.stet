@@ -53,3 +53,9 @@ pub fn Group.without(self, order: OrderId) -> Group {
 pub proof fn same_members(a: Group, b: Group) {
   claim if every order in 0..max_orders { a.has(order) == b.has(order) } { a == b }
 }
+
+// Adding one of a run's orders doesn't change whether a group is in that run's table.
+pub proof fn stays_in_run(group: Group, order: OrderId, count: OrderCount) {
+  require order < count
+  claim (group.plus(order).index < 1 << count) == (group.index < 1 << count)
+}

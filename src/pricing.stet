@@ -1,9 +1,10 @@
 // Prices the best route for every subset of a run's orders. Nothing here knows about contracts.
-import ./groups { Group, max_orders }
+import ./groups { Group, OrderId, max_orders }
 import ./pay { Pay, Rates }
 import ./problems { Problem }
 import ./roads { Roads, TravelTimes }
 import ./routes { Job, Route, Trip }
+import ./shapley
 
 pub data Courier {
   start: Text,
@@ -82,3 +83,24 @@ pub fn PriceList.new(courier: Courier, deliveries: [Delivery], travel: TravelTim
 // The group may only have orders of this run.
 pub fn PriceList.route(self, group: Group) -> read Route { @routes[group.index] }
 pub fn PriceList.price(self, group: Group) -> Pay { @prices[group.index] }
+
+// Two orders that make the same trip add the same to any group's price.
+pub proof fn twins_are_interchangeable(list: PriceList, a: OrderId, b: OrderId) {
+  require list.job.are_twins(a, b)
+  claim shapley.are_interchangeable(list.prices, a, b)
+
+  prove every others: Group {
+    others.has(a)
+      or others.has(b)
+      or shapley.cents_for(list.prices, others.plus(a))
+        == shapley.cents_for(list.prices, others.plus(b))
+  } by {
+    spec with_a = others.plus(a).index
+    spec with_b = others.plus(b).index
+    groups.stays_in_run(others, a, list.job.trips.size)
+    groups.stays_in_run(others, b, list.job.trips.size)
+    if not others.has(a) and not others.has(b) and with_a < list.routes.size {
+      routes.twins_take_as_long(list.job, others, a, b, list.routes[with_a], list.routes[with_b])
+    }
+  }
+}

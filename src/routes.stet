@@ -76,6 +76,10 @@ pub spec fn Job.is_best(self, group: Group, route: Route) -> Bool {
     }
 }
 
+pub spec fn Job.are_twins(self, a: OrderId, b: OrderId) -> Bool {
+  a < @trips.size and b < @trips.size and @trips[a] == @trips[b]
+}
+
 // Returns a route for each group, at the group's index.
 pub fn Job.best_routes(self) -> List<Route> {
   claim result.size == 1 << @trips.size

@@ -214,3 +214,74 @@ proof fn best_from_the_outset(job: Job, group: Group, route: Route) {
     serves_from_the_outset(job, group, stops)
   }
 }
+
+// The same stops, with order `b` in place of order `a`.
+spec fn renamed(stops: [Stop], a: OrderId, b: OrderId) -> List<Stop> {
+  stops.map(stop => if stop.order == a { Stop { ..stop, order: b } } else { stop })
+}
+
+proof fn renamed_totals(job: Job, from: Spot, stops: [Stop], a: OrderId, b: OrderId) {
+  decreases stops.size
+  require job.are_twins(a, b), a != b
+
+  spec moved = renamed(stops, a, b)
+  claim every order: OrderId {
+    every action: Action {
+      times(moved, action, order)
+        == if order == a {
+          0
+        } else if order == b {
+          times(stops, action, a) + times(stops, action, b)
+        } else {
+          times(stops, action, order)
+        }
+    }
+  }
+
+  claim moved.sum(stop => job.load_change(stop)) == stops.sum(stop => job.load_change(stop))
+  claim job.duration(from, moved) == job.duration(from, stops)
+
+  if stops.first() is some(stop) {
+    renamed_totals(job, stop.spot, stops[1..], a, b)
+    prove moved[1..] == renamed(stops[1..], a, b)
+    times_of_first(stops)
+    times_of_first(moved)
+  }
+}
+
+proof fn twin_can_stand_in(job: Job, others: Group, stops: [Stop], a: OrderId, b: OrderId) {
+  require job.are_twins(a, b), a != b, not others.has(a), not others.has(b)
+  require job.serves(others.plus(a), stops)
+
+  spec moved = renamed(stops, a, b)
+  claim job.serves(others.plus(b), moved)
+  claim job.duration(job.start, moved) == job.duration(job.start, stops)
+
+  renamed_totals(job, job.start, stops, a, b)
+  prove every done in 0..=stops.size {
+    moved[..done].sum(stop => job.load_change(stop)) <= job.bag_capacity and every order: OrderId {
+      times(moved[..done], :deliver, order) <= times(moved[..done], :collect, order)
+    }
+  } by {
+    prove moved[..done] == renamed(stops[..done], a, b)
+    renamed_totals(job, job.start, stops[..done], a, b)
+  }
+}
+
+pub proof fn twins_take_as_long(
+  job: Job,
+  others: Group,
+  a: OrderId,
+  b: OrderId,
+  with_a: Route,
+  with_b: Route,
+) {
+  require job.are_twins(a, b), not others.has(a), not others.has(b)
+  require job.is_best(others.plus(a), with_a), job.is_best(others.plus(b), with_b)
+  claim with_a.seconds == with_b.seconds
+
+  if a != b {
+    twin_can_stand_in(job, others, with_a.stops, a, b)
+    twin_can_stand_in(job, others, with_b.stops, b, a)
+  }
+}
