@@ -86,6 +86,34 @@ pub fn split(run: Run) -> Bill {
   Bill { courier_pay: price_list.price(Group.first(run.orders.size)), lines, subsidy, price_list }
 }
 
+// One restaurant's part of a bill.
+pub data Statement {
+  restaurant: Text,
+  orders: List<OrderId>,
+  alone: Money,  // The price of one run with just this restaurant's orders.
+  share: Money,
+  charge: Money,
+}
+
+// This is negative if the restaurant would have done better alone.
+pub fn Statement.saving(self) -> Money { @alone - @charge }
+
+// Restaurants are listed as they first appear in the run.
+pub fn Bill.statements(self) -> List<Statement> {
+  var by_restaurant = Map<Text, List<OrderId>>()
+  for id, line in @lines {
+    by_restaurant.get_or_insert(line.order.restaurant, []).push(id)
+  }
+
+  by_restaurant.map((restaurant, orders) => Statement {
+    restaurant,
+    orders,
+    alone: @price_list.price(Group.of(orders)),
+    share: orders.sum(id => @lines[id].share),
+    charge: orders.sum(id => @lines[id].charge),
+  })
+}
+
 // Whatever caps two runs' orders have, the courier's pay and every share are the same.
 pub proof fn caps_leave_pay_and_shares_alone(run: Run, other: Run) {
   require run.courier == other.courier, run.travel == other.travel

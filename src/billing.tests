@@ -39,3 +39,19 @@ test "a run with no orders costs nothing" {
   bill = split(from_market([]))
   expect bill.courier_pay == 0 and bill.subsidy == 0 and bill.lines.is_empty()
 }
+
+test "a restaurant riding alone would still send its own orders together" {
+  orders = [to("Near"), to("Middle", restaurant: "Bakery"), to("Far", cap: 10)]
+  expect split(from_market(orders)).statements() == [
+    Statement { restaurant: "Diner", orders: [0, 2], alone: 15, share: 12.50, charge: 11 },
+    Statement { restaurant: "Bakery", orders: [1], alone: 6, share: 2.50, charge: 2.50 },
+  ]
+}
+
+test "one-way orders in opposite directions show a loss" {
+  var run = from_market([to("Market"), to("Middle", restaurant: "Bakery")])
+  run.courier.start = "Near"
+  for edit order in run.orders { order.pickup = "Near" }
+
+  expect split(run).statements().map(statement => statement.saving()) == [-1.50, -1.50]
+}
