@@ -1,11 +1,12 @@
 // The library's entry point: `split` divides a run's cost among its orders.
+import json { Json }
 import ./groups { Group, OrderId, nobody }
 import ./pay { Amount, Money }
 import ./pricing { Courier, Delivery, PriceList }
 import ./roads { TravelTimes }
 import ./shapley
 
-pub data Order {
+pub data Order is Json {
   restaurant: Text,
   pickup: Text,
   dropoff: Text,
@@ -13,7 +14,7 @@ pub data Order {
   cap: Amount? = none,  // The most that the restaurant's contract lets this order be charged.
 }
 
-pub data Run { courier: Courier, travel: TravelTimes, orders: List<Order> }
+pub data Run is Json { courier: Courier, travel: TravelTimes, orders: List<Order> }
 
 pub data Line {
   order: Order,

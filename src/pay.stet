@@ -1,4 +1,5 @@
 // Money, and what the courier is paid for a route.
+import json { Json }
 
 pub type Money = Decimal(2)
 pub type Amount = Money where it >= 0, "can't be negative"
@@ -7,7 +8,7 @@ pub type Amount = Money where it >= 0, "can't be negative"
 pub const max_pay: Money = 100_000_000_000_000
 pub type Pay = Money where 0 <= it <= max_pay
 
-pub data Rates {
+pub data Rates is Json {
   per_run: Amount = 0,
   per_order: Amount = 0,
   per_hour: Amount,

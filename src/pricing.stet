@@ -1,4 +1,5 @@
 // Prices the best route for every subset of a run's orders. Nothing here knows about contracts.
+import json { Json }
 import ./groups { Group, OrderId, max_orders }
 import ./pay { Pay, Rates }
 import ./problems { Problem }
@@ -6,7 +7,7 @@ import ./roads { Roads, TravelTimes }
 import ./routes { Job, Route, Trip }
 import ./shapley
 
-pub data Courier {
+pub data Courier is Json {
   start: Text,
   round_trip: Bool = false,  // Whether the ride back to the start is part of the run.
   bag_capacity: u32,

@@ -1,10 +1,11 @@
 // The quickest rides between the places where a run starts and stops.
 import graph
+import json { Json }
 import ./problems { Problem }
 import ./routes { Spot, max_spots }
 
 // `seconds` has a row for each place, with the time from there to each place.
-pub data TravelTimes { places: List<Text>, seconds: List<List<u32>> }
+pub data TravelTimes is Json { places: List<Text>, seconds: List<List<u32>> }
 
 pub type Roads {
   pub readonly names: List<Text>,  // Each spot's place.

@@ -1,0 +1,59 @@
+// These tests run the real main on a simulated machine.
+import server/scenarios { CommandResult, run_command }
+
+const lunch: Str = embed "../examples/lunch.json"
+const lunch_charges = """
+  Restaurant             Orders  Alone  Share  Charge  Saving
+  Noodle Bar             1        7.00   2.67    2.67    4.33
+  Taqueria               2        7.00   2.67    2.67    4.33
+  Pizzeria               3       15.40  11.06   10.00    5.40  capped
+  Cooperative's subsidy                          1.06
+  Courier's pay                                 16.40
+
+  """
+
+fn with_tool(scene: fn()) {
+  scenarios.run(main, autostart: false, files: [("lunch", lunch)], scene)
+}
+
+test "a run is read from a file or from standard input" with scenarios {
+  arguments = each("lunch", "-", "")
+  with_tool(() => {
+    expect run_command(arguments, input: lunch) == CommandResult { stdout: lunch_charges }
+  })
+}
+
+fn expect_refusal(right: Str, wrong: Str, message: Str) {
+  expect run_command("", input: lunch.replace(right, wrong))
+    == CommandResult { exit_code: 1, stderr: "split-run: {message}\n" }
+}
+
+test "a mistake in the run is named" with scenarios {
+  with_tool(() => {
+    expect_refusal(
+      `"cap"`,
+      `"cpa"`,
+      `"orders[2]": line 20: cpa isn't allowed here. Did you mean cap?`,
+    )
+    expect_refusal("10.00", "-1", `"orders[2].cap": can't be negative`)
+    expect_refusal(`"cap": 10.00`, `"size": 4`, "order 3 doesn't fit in the bag")
+    expect_refusal(`"start": "Depot"`, `"start": "Home"`, `there are no travel times for "Home"`)
+  })
+}
+
+test "a missing file is reported" with scenarios {
+  with_tool(() => {
+    expect run_command("dinner")
+      == CommandResult { exit_code: 2, stderr: "split-run: \"dinner\": no such file or folder\n" }
+  })
+}
+
+test "damaged input is billed or refused, and never crashes" (position: u16, byte: u8)
+    with scenarios {
+  var input = copy lunch.bytes
+  input[Int(position) % input.size] = byte
+  with_tool(() => {
+    result = run_command("", input: input)
+    expect result.exit_code == if result.stdout.is_empty() { 1 } else { 0 }
+  })
+}
