@@ -29,6 +29,10 @@ pub fn Group.of(orders: [OrderId]) -> Group {
 
 pub fn Group.has(self, order: OrderId) -> Bool { ((@index >> order) & 1) == 1 }
 
+pub fn Group.members(self) -> List<OrderId> {
+  List.filled_by(max_orders, order => OrderId(order)).filter(order => @has(order))
+}
+
 pub fn Group.size(self) -> OrderCount {
   claim result == range_list(0, max_orders).count(order => @has(order))
   claim (result == 0) == (self == nobody)

@@ -1,6 +1,7 @@
 test "a group holds just what was put in it" (orders: List<OrderId>, order: OrderId) {
   group = Group.of(orders)
   expect group.has(order) == orders.has(order)
+  expect group.members() == Set.of(orders).keys().sorted()
   expect group.size() == Set.of(orders).size
   expect group.without(order) == Group.of(orders.filter(other => other != order))
 }

@@ -7,7 +7,10 @@ import ./billing { Run }
 import ./report
 
 // Divides a courier's run among its restaurants. With no FILE, it reads standard input.
-data Options { file: cli.FileOrDash? }
+data Options {
+  file: cli.FileOrDash?,
+  routes: Bool,  // also list the price and best route of every subset of the orders
+}
 
 Options is cli.Cli { file as "FILE" }
 
@@ -25,6 +28,8 @@ fn main() -> u8 {
   run = json.decode_strict<Run>(input) catch e { return report_error(1, "{e}") }
   bill = billing.split(run) catch e { return report_error(1, "{e}") }
 
-  io.write_stdout(report.charges(bill)) catch e { return report_error(3, "output was lost: {e}") }
+  var output = report.charges(bill)
+  if options.routes { output += "\n{report.priced_routes(bill.price_list)}" }
+  io.write_stdout(output) catch e { return report_error(3, "output was lost: {e}") }
   0
 }

@@ -12,6 +12,18 @@ const lunch_charges = """
 
   """
 
+const lunch_routes = """
+  Orders  Price    Time  Route (+ collects, - delivers)
+  1        7.00  15m00s  Depot > Market +1 > Library -1 > Depot
+  2        7.00  15m00s  Depot > Market +2 > Library -2 > Depot
+  3       15.40  43m00s  Depot > Market +3 > Library > Hilltop -3 > Library > Depot
+  1+2      7.50  15m00s  Depot > Market +1 +2 > Library -1 -2 > Depot
+  1+3     15.90  43m00s  Depot > Market +1 +3 > Library -1 > Hilltop -3 > Library > Depot
+  2+3     15.90  43m00s  Depot > Market +2 +3 > Library -2 > Hilltop -3 > Library > Depot
+  1+2+3   16.40  43m00s  Depot > Market +1 +2 +3 > Library -1 -2 > Hilltop -3 > Library > Depot
+
+  """
+
 fn with_tool(scene: fn()) {
   scenarios.run(main, autostart: false, files: [("lunch", lunch)], scene)
 }
@@ -20,6 +32,13 @@ test "a run is read from a file or from standard input" with scenarios {
   arguments = each("lunch", "-", "")
   with_tool(() => {
     expect run_command(arguments, input: lunch) == CommandResult { stdout: lunch_charges }
+  })
+}
+
+test "--routes lists every subset, with the shortcuts that it takes" with scenarios {
+  with_tool(() => {
+    expect run_command("lunch --routes")
+      == CommandResult { stdout: "{lunch_charges}\n{lunch_routes}" }
   })
 }
 
