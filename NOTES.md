@@ -13,3 +13,15 @@
 5. Every priced route is the best one: no other route for those orders is quicker.
 6. An order's share is what it adds to the pay, averaged over every order of joining, to within a cent.
 7. Identical orders on identical terms pay the same, within a cent.
+
+## Other rules
+- Only travel is paid by the hour, and a part of a cent is rounded up for the courier. Time at a stop is what `per_order` is for.
+- If riding through another listed place is quicker than the direct time, the route goes that way, even if no order stops there.
+- Cents left over from rounding go to the orders with the largest fractions, and in a tie to the one listed first. Caps apply after that.
+- Among equally quick routes, the order listed first is served first.
+- A restaurant's price alone is for one run with all of its own orders, at the same rates and with no cap.
+- Names of places and restaurants are compared exactly, including case.
+- A run with no orders costs nothing, whatever the minimum.
+- A run is refused if it has over six orders, an order bigger than the bag, a place that's unknown or listed twice, a table that isn't square, or a time other than 0 from a place to itself.
+- The command also refuses an unknown field, a negative number, and money with a part of a cent.
+- Times and sizes are whole numbers below 2^32, and pay is at most 100 trillion, so that the arithmetic stays exact.
