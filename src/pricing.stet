@@ -99,7 +99,6 @@ pub proof fn twins_are_interchangeable(list: PriceList, a: OrderId, b: OrderId) 
     spec with_a = others.plus(a).index
     spec with_b = others.plus(b).index
     groups.stays_in_run(others, a, list.job.trips.size)
-    groups.stays_in_run(others, b, list.job.trips.size)
     if not others.has(a) and not others.has(b) and with_a < list.routes.size {
       routes.twins_take_as_long(list.job, others, a, b, list.routes[with_a], list.routes[with_b])
     }

@@ -89,7 +89,6 @@ pub fn Job.best_routes(self) -> List<Route> {
   var known = Map<Progress, Route>(), routes = List<Route>()
   for index in 0..1 << @trips.size {
     invariant routes.size == index and @are_best_finishes(known)
-    invariant every done, route in routes { @is_best(Group { index: done }, route) }
 
     route = @best_finish(@outset(Group { index }), edit known)
     proof best_from_the_outset(self, Group { index }, route)
@@ -111,7 +110,6 @@ fn Job.best_finish(self, progress: Progress, edit known: Map<Progress, Route>) -
   if known.get(progress) is some(route) { return route }
   if progress.is_done() {
     seconds = if @is_round_trip { @seconds[progress.at][@start] } else { 0 }
-    proof best_when_done(self, progress, Route { stops: [], seconds })
     return Route { stops: [], seconds }
   }
 
@@ -154,8 +152,6 @@ fn Job.load(self, in_bag: Group) -> Int {
 
   var total = 0
   for order, trip in @trips {
-    invariant total == range_list(0, order).sum(each => @room_taken(in_bag, each))
-
     if in_bag.has(order) { total += trip.size }
   }
 

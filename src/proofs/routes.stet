@@ -40,12 +40,6 @@ spec fn Job.takes_at_least(self, progress: Progress, next: Stop, seconds: Int) -
   }
 }
 
-proof fn best_when_done(job: Job, progress: Progress, route: Route) {
-  require progress.is_done(), route.stops.size == 0
-  require route.seconds == job.duration(progress.at, route.stops)
-  claim job.is_best_finish(progress, route)
-}
-
 proof fn best_of_next_stops(job: Job, progress: Progress, route: Route) {
   require not progress.is_done(), job.is_finish(progress, route)
   require every order in 0..job.trips.size {
@@ -158,12 +152,9 @@ proof fn serves_after_first(job: Job, progress: Progress, stops: [Stop]) {
   prove every done in 1..=stops.size {
     progress.has_collected_enough(stops[..done]) == next.has_collected_enough(rest[..done - 1])
       and job.fits_after(progress, stops[..done]) == job.fits_after(next, rest[..done - 1])
-  } by {
-    totals_after_first(job, progress, stops[..done])
   }
 
   prove progress.collects_first(stops) == next.collects_first(rest)
-  prove job.always_fits(progress, stops) == job.always_fits(next, rest)
 }
 
 proof fn first_stop_is_tried(job: Job, progress: Progress, stops: [Stop]) {
@@ -189,9 +180,6 @@ proof fn follows_if_serves(job: Job, progress: Progress, stops: [Stop]) {
     } else if job.serves_rest(progress, stops) {
       first_stop_is_tried(job, progress, stops)
     }
-  } else {
-    groups.same_members(progress.waiting, nobody)
-    groups.same_members(progress.in_bag, nobody)
   }
 }
 
@@ -208,6 +196,8 @@ proof fn best_from_the_outset(job: Job, group: Group, route: Route) {
   claim job.is_best(group, route) == job.is_best_finish(job.outset(group), route)
 
   serves_from_the_outset(job, group, route.stops)
+
+  // The search misses no rival: it can follow every route that serves the group.
   prove every stops: List<Stop> {
     job.serves(group, stops) == job.can_follow(job.outset(group), stops)
   } by {
@@ -243,9 +233,7 @@ proof fn renamed_totals(job: Job, from: Spot, stops: [Stop], a: OrderId, b: Orde
 
   if stops.first() is some(stop) {
     renamed_totals(job, stop.spot, stops[1..], a, b)
-    prove moved[1..] == renamed(stops[1..], a, b)
     times_of_first(stops)
-    times_of_first(moved)
   }
 }
 

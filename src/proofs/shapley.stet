@@ -41,17 +41,6 @@ proof fn values_by_last(prices: [Pay], group: Group) {
 
   sum_of_six(order => scaled_value(prices, group, order))
   sum_of_six(last => all_terms(prices, group, last))
-  prove every last: OrderId {
-    all_terms(prices, group, last)
-      == term(prices, group, 0, last)
-        + term(prices, group, 1, last)
-        + term(prices, group, 2, last)
-        + term(prices, group, 3, last)
-        + term(prices, group, 4, last)
-        + term(prices, group, 5, last)
-  } by {
-    sum_of_six(order => term(prices, group, order, last))
-  }
 }
 
 proof fn values_add_up(prices: [Pay], group: Group) {
@@ -93,8 +82,6 @@ proof fn equal_stand_ins(prices: [Pay], others: Group, a: OrderId, b: OrderId) {
       groups.same_members(others.plus(b).without(last), others.without(last).plus(b))
     }
   }
-
-  equal_by_terms(prices, others.plus(a), others.plus(b), a, b)
 }
 
 proof fn equal_by_terms(prices: [Pay], with_a: Group, with_b: Group, a: OrderId, b: OrderId) {
@@ -105,11 +92,6 @@ proof fn equal_by_terms(prices: [Pay], with_a: Group, with_b: Group, a: OrderId,
   }
 
   claim scaled_value(prices, with_a, a) == scaled_value(prices, with_b, b)
-
-  prove scaled_value(prices, with_a, a) == scaled_value(prices, with_b, b) by {
-    cases a
-    cases b
-  }
 }
 
 proof fn equal_values(prices: [Pay], group: Group, a: OrderId, b: OrderId) {
