@@ -6,6 +6,8 @@ import ./pricing { Courier, Delivery, PriceList }
 import ./roads { TravelTimes }
 import ./shapley
 
+part proofs/billing
+
 pub data Order is Json {
   restaurant: Text,
   pickup: Text,
@@ -31,6 +33,7 @@ pub type Bill {
 }
   claim @lines.sum(line => line.charge.units) + @subsidy.units == @courier_pay.units
   claim @subsidy >= 0
+  claim @lines.size == @price_list.job.trips.size
   claim every line in @lines { 0 <= line.charge <= line.share }
   claim every line in @lines {
     if line.order.cap is some(cap) { line.charge <= cap }
@@ -99,20 +102,87 @@ pub data Statement {
 // This is negative if the restaurant would have done better alone.
 pub fn Statement.saving(self) -> Money { @alone - @charge }
 
+// The cents that this restaurant's orders are charged.
+pub spec fn cents_charged(lines: [Line], restaurant: Str) -> Int {
+  lines.sum(line => if line.order.restaurant == restaurant { line.charge.units } else { 0 })
+}
+
+pub spec fn cents_shared(lines: [Line], restaurant: Str) -> Int {
+  lines.sum(line => if line.order.restaurant == restaurant { line.share.units } else { 0 })
+}
+
+// The statement is for all of its restaurant's orders, and for nobody else's.
+pub spec fn Bill.agrees_with(self, statement: Statement) -> Bool {
+  own = range_list(0, @lines.size).filter(id => @lines[id].order.restaurant == statement.restaurant)
+
+  statement.orders.map(id => Int(id)) == own
+    and statement.charge.units == cents_charged(@lines, statement.restaurant)
+    and statement.share.units == cents_shared(@lines, statement.restaurant)
+    and every group: Group {
+      if every id: OrderId { group.has(id) == own.has(id) } {
+        statement.alone.units == shapley.cents_for(@price_list.prices, group)
+      }
+    }
+}
+
 // Restaurants are listed as they first appear in the run.
 pub fn Bill.statements(self) -> List<Statement> {
-  var by_restaurant = Map<Text, List<OrderId>>()
-  for id, line in @lines {
-    by_restaurant.get_or_insert(line.order.restaurant, []).push(id)
+  claim result.sum(statement => statement.charge.units) + @subsidy.units == @courier_pay.units
+  claim every statement in result { @agrees_with(statement) }
+
+  // Each restaurant of the run gets one statement, and nobody else gets any.
+  claim every line in @lines {
+    result.count(statement => statement.restaurant == line.order.restaurant) == 1
   }
 
-  by_restaurant.map((restaurant, orders) => Statement {
-    restaurant,
-    orders,
-    alone: @price_list.price(Group.of(orders)),
-    share: orders.sum(id => @lines[id].share),
-    charge: orders.sum(id => @lines[id].charge),
-  })
+  claim every statement in result {
+    @lines.any(line => line.order.restaurant == statement.restaurant)
+  }
+
+  var restaurants = List<Text>(), statements = List<Statement>()
+  for id, line in @lines {
+    invariant restaurants == statements.map(statement => statement.restaurant)
+    invariant statements.sum(statement => statement.charge.units)
+      == cents_charged_to_any(@lines, restaurants)
+    invariant every done in @lines[..id] { restaurants.has(done.order.restaurant) }
+    invariant every name in restaurants {
+      statements.count(statement => statement.restaurant == name) == 1
+    }
+
+    restaurant = line.order.restaurant
+    if restaurants.has(restaurant) { continue }
+    proof one_more_restaurant(@lines, restaurants, restaurant)
+    restaurants.push(restaurant)
+    statements.push(@statement_for(restaurant))
+  }
+
+  statements
+}
+
+fn Bill.statement_for(self, restaurant: Str) -> Statement {
+  claim result.restaurant == restaurant and @agrees_with(result)
+
+  var orders = List<OrderId>(), share: Money = 0, charge: Money = 0
+  for id, line in @lines {
+    invariant orders.map(each => Int(each))
+      == range_list(0, id).filter(each => @lines[each].order.restaurant == restaurant)
+    invariant share.units == cents_shared(@lines[..id], restaurant)
+    invariant charge.units == cents_charged(@lines[..id], restaurant)
+
+    if line.order.restaurant != restaurant { continue }
+    orders.push(id)
+    share += line.share
+    charge += line.charge
+  }
+
+  group = Group.of(orders)
+  prove every other: Group {
+    if every id: OrderId { other.has(id) == orders.has(id) } { other == group }
+  } by {
+    groups.same_members(other, group)
+  }
+
+  Statement { restaurant, orders, alone: @price_list.price(group), share, charge }
 }
 
 // Whatever caps two runs' orders have, the courier's pay and every share are the same.

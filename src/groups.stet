@@ -22,6 +22,8 @@ pub fn Group.first(count: OrderCount) -> Group {
 }
 
 pub fn Group.of(orders: [OrderId]) -> Group {
+  claim every order: OrderId { result.has(order) == orders.has(order) }
+
   var group = nobody
   for order in orders { group = group.plus(order) }
   group
