@@ -61,6 +61,8 @@ fn main() {
 }
 ```
 
+`price` and `route` take only groups of the run's own orders, and `stet prove` refuses a program that could pass another, such as `Group.of([2])` here. If the group comes from outside, ask `bill.price_list.covers(group)` first.
+
 ## What's proved
 These hold for every bill that `split` returns:
 - The orders' charges plus the subsidy equal the courier's pay, to the cent.

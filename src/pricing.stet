@@ -81,9 +81,28 @@ pub fn PriceList.new(courier: Courier, deliveries: [Delivery], travel: TravelTim
   PriceList { roads, job, rates: courier.rates, routes, prices }
 }
 
-// The group may only have orders of this run.
-pub fn PriceList.route(self, group: Group) -> read Route { @routes[group.index] }
-pub fn PriceList.price(self, group: Group) -> Pay { @prices[group.index] }
+// Whether the group has only orders of this run. No other group has a route or a price.
+pub fn PriceList.covers(self, group: Group) -> Bool {
+  claim result == every order in @job.trips.size..max_orders { not group.has(order) }
+
+  group.index < @prices.size
+}
+
+// `stet prove` refuses a caller that could pass any other group. In a build that skips the proofs,
+// the plain `require` stops the call.
+pub fn PriceList.route(self, group: Group) -> read Route {
+  require @covers(group)
+  proved require @covers(group)
+
+  @routes[group.index]
+}
+
+pub fn PriceList.price(self, group: Group) -> Pay {
+  require @covers(group)
+  proved require @covers(group)
+
+  @prices[group.index]
+}
 
 // Two orders that make the same trip add the same to any group's price.
 pub proof fn twins_are_interchangeable(list: PriceList, a: OrderId, b: OrderId) {

@@ -18,6 +18,12 @@ test "every subset has a price" {
   expect list.route(Group.of([0, 2])).seconds == 1800
 }
 
+test "a group with an order from outside the run isn't covered" {
+  list = PriceList(courier, [to("East"), to("West")], town)
+  expect list.covers(groups.nobody) and list.covers(Group.of([0, 1]))
+  expect not list.covers(Group.of([2])) and not list.covers(Group.of([0, 5]))
+}
+
 test "orders that can't share the bag cost a second ride" {
   expect PriceList(courier, [to("East", 2), to("East")], town).prices == [0, 5, 5, 11]
 }
