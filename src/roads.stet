@@ -1,7 +1,7 @@
 // The quickest rides between the places where a run starts and stops.
-import graph
 import json { Json }
 import ./problems { Problem }
+import ./rides
 import ./routes { Spot, max_spots }
 
 // `seconds` has a row for each place, with the time from there to each place.
@@ -21,20 +21,14 @@ pub fn Roads.between(names: [Text], travel: TravelTimes) -> Roads {
 
   travel.check()
   places = names.map(name => travel.places.find(name) else fail Problem.unknown_place(name))
-  network = complete_network(travel.places.size)
-  costs = travel.seconds.flat_map(row => row)
 
   var seconds = [[u32(0); max_spots]; max_spots], shortcuts = Map<(Int, Int), List<Text>>()
   for from, origin in places {
-    // allow(slow-guard): it only loops over the one origin.
-    paths = network.shortest_paths([origin], costs)
+    quickest = rides.quickest_from(travel.seconds, origin)
     for to, destination in places {
-      path = paths.path(destination) else panic("there's a direct ride between any two places")
-      seconds[from][to] = u32(path.cost)
-      if path.cost < travel.seconds[origin][destination] {
-        shortcuts[(from, to)] =
-          path.nodes[1..path.nodes.size - 1].map(place => travel.places[place])
-      }
+      ride = quickest[destination]
+      seconds[from][to] = ride.seconds
+      shortcuts[(from, to)] = ride.via.map(place => travel.places[place])
     }
   }
 
@@ -64,11 +58,4 @@ fn TravelTimes.check(self) {
     if @seconds[place].size != @places.size { fail Problem.wrong_row_size(name) }
     if @seconds[place][place] != 0 { fail Problem.time_to_itself(name) }
   }
-}
-
-// Its edges are numbered row by row, as the travel times are listed.
-fn complete_network(place_count: Size) -> graph.Network {
-  edges =
-    List.filled_by(place_count * place_count, edge => (edge / place_count, edge % place_count))
-  graph.Network.from_edges(place_count, edges) else panic("a graph holds at most 2^30 travel times")
 }
