@@ -51,7 +51,9 @@ pub fn Run.deliveries(self) -> List<Delivery> { @orders.map(order => order.deliv
 // Fails with a Problem.
 pub fn split(run: Run) -> Bill {
   claim if succeeds { result.lines.map(line => line.order) == run.orders }
-  claim if succeeds { result.price_list.is_for(run.courier, run.deliveries()) }
+  claim if succeeds {
+    result.price_list.is_for(run.courier, run.deliveries(), run.travel)
+  }
 
   // Caps have no part in the prices, or in whether the run is accepted.
   claim if PriceList(run.courier, run.deliveries(), run.travel) returns list {

@@ -5,7 +5,7 @@ import ./billing { Bill, Order, Run }
 import ./groups { Group }
 import ./pay { Money, Rates }
 import ./pricing { Courier, PriceList }
-import ./roads { TravelTimes }
+import ./roads { Roads, TravelTimes }
 import ./routes { Action }
 
 type Model { run: Run, rides: List<List<Int>> }
@@ -27,6 +27,7 @@ fn Model.place(self, name: Str) -> Int {
   @run.travel.places.find_where(each => each == name) else panic("every place is listed")
 }
 
+fn Model.direct(self, from: Str, to: Str) -> Int { @run.travel.seconds[@place(from)][@place(to)] }
 fn Model.ride(self, from: Str, to: Str) -> Int { @rides[@place(from)][@place(to)] }
 
 // Each order is in `served` twice: as it's collected, and as it's delivered.
@@ -112,7 +113,23 @@ fn expect_as_modeled(run: Run) {
 
   expect bill.price_list.prices.size == quotes.size
   for ids, quote in quotes { expect_quote(run, bill.price_list, ids, quote) }
+  expect_roads(model, bill.price_list.roads)
   expect_statements(bill, everyone, quotes)
+}
+
+// The places on the way add up to the quickest time, and are listed only if they save some.
+fn expect_roads(model: Model, roads: Roads) {
+  for from, origin in roads.names {
+    for to, destination in roads.names {
+      way = [origin] + roads.via(from, to) + [destination]
+      var seconds = 0
+      for leg in 1..way.size { seconds += model.direct(way[leg - 1], way[leg]) }
+
+      expect seconds == model.ride(origin, destination) and roads.seconds[from][to] == seconds
+      expect roads.via(from, to).is_empty() == (seconds == model.direct(origin, destination))
+      expect way.size == 2 or Set.of(way).size == way.size
+    }
+  }
 }
 
 fn expect_quote(run: Run, list: PriceList, ids: [Int], quote: Quote) {

@@ -30,9 +30,16 @@ pub type PriceList {
     price.units == @rates.cents_owed(Group { index }.size(), @routes[index].seconds)
   }
 
-// The list was worked out for this courier and these deliveries.
-pub spec fn PriceList.is_for(self, courier: Courier, deliveries: [Delivery]) -> Bool {
+// The list was worked out for this courier and these deliveries, by the quickest rides in this
+// table.
+pub spec fn PriceList.is_for(
+  self,
+  courier: Courier,
+  deliveries: [Delivery],
+  travel: TravelTimes,
+) -> Bool {
   @rates == courier.rates
+    and @roads.are_quickest_in(travel)
     and @job.seconds == @roads.seconds
     and @roads.is_spot_of(@job.start, courier.start)
     and @job.is_round_trip == courier.round_trip
@@ -46,7 +53,7 @@ pub spec fn PriceList.is_for(self, courier: Courier, deliveries: [Delivery]) -> 
 }
 
 pub fn PriceList.new(courier: Courier, deliveries: [Delivery], travel: TravelTimes) -> PriceList {
-  claim if succeeds { result.is_for(courier, deliveries) }
+  claim if succeeds { result.is_for(courier, deliveries, travel) }
 
   if deliveries.size > max_orders { fail Problem.too_many_orders(deliveries.size) }
   if deliveries.find_where(delivery => delivery.size > courier.bag_capacity) is some(order) {
