@@ -51,7 +51,8 @@ pub fn Group.plus(self, order: OrderId) -> Group {
 
 pub fn Group.without(self, order: OrderId) -> Group {
   claim every other: OrderId { result.has(other) == (@has(other) and other != order) }
-  claim if @has(order) { result.size() == @size() - 1 }
+  claim if @has(order) { result.size() == @size() - 1 } else { result == self }
+  claim result.index <= @index
 
   Group { index: @index & ~(1 << order) }
 }

@@ -42,3 +42,15 @@ pub fn Rates.pay_for(self, order_count: Size, seconds: Size) -> Pay {
   if cents > max_pay.units { fail TooLarge {} }
   Money.units(Int(cents))
 }
+
+// More orders or a longer ride never pay the courier less.
+pub proof fn more_work_never_pays_less(
+  rates: Rates,
+  orders: Size,
+  seconds: Size,
+  more_orders: Size,
+  more_seconds: Size,
+) {
+  require orders <= more_orders, seconds <= more_seconds
+  claim rates.cents_owed(orders, seconds) <= rates.cents_owed(more_orders, more_seconds)
+}

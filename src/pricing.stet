@@ -7,6 +7,8 @@ import ./roads { Roads, TravelTimes }
 import ./routes { Job, Route, Trip }
 import ./shapley
 
+part proofs/pricing
+
 pub data Courier is Json {
   start: Text,
   round_trip: Bool = false,  // Whether the ride back to the start is part of the run.
@@ -29,6 +31,8 @@ pub type PriceList {
   claim every index, price in @prices {
     price.units == @rates.cents_owed(Group { index }.size(), @routes[index].seconds)
   }
+
+  claim shapley.never_fall(@prices)
 
 // The list was worked out for this courier and these deliveries, by the quickest rides in this
 // table.
@@ -76,6 +80,9 @@ pub fn PriceList.new(courier: Courier, deliveries: [Delivery], travel: TravelTim
   }
 
   routes = job.best_routes()
+  proof no_shortcuts_are_left(job, roads, travel)
+  proof pay_never_falls(job, courier.rates, routes)
+
   var prices = List<Pay>()
   for index, route in routes {
     price = courier.rates.pay_for(Group { index }.size(), route.seconds) catch pay.TooLarge(_) {

@@ -26,14 +26,18 @@ pub spec fn are_listed(direct: [List<u32>], places: [Int]) -> Bool {
 // Any number of places to ride through, even more than a List could hold.
 pub spec data Detour { via: List<Int> }
 
+pub spec fn takes_at_least(direct: [List<u32>], from: Int, to: Int, seconds: Int) -> Bool {
+  every detour: Detour {
+    if are_listed(direct, detour.via) { seconds <= time_via(direct, from, detour.via, to) }
+  }
+}
+
 // The ride takes as long as it says, and none through any other listed places is quicker.
 pub spec fn is_quickest(direct: [List<u32>], from: Int, via: [Int], to: Int, seconds: Int) -> Bool {
   are_listed(direct, via)
     and seconds == time_via(direct, from, via, to)
     and (via.is_empty() or seconds < leg(direct, from, to))  // In a tie, it's the direct ride.
-    and every other: Detour {
-      if are_listed(direct, other.via) { seconds <= time_via(direct, from, other.via, to) }
-    }
+    and takes_at_least(direct, from, to, seconds)
 }
 
 // Returns the ride to each place. This is Dijkstra's search, which needs no heap on a full table.

@@ -29,7 +29,7 @@ pub type Roads {
 // Between any two spots, riding through the places that `via` lists takes the time in `seconds`,
 // and the table has no quicker way.
 pub spec fn Roads.are_quickest_in(self, travel: TravelTimes) -> Bool {
-  every from, origin in @names {
+  travel.is_valid() and every from, origin in @names {
     travel.places.has(origin) and every to, destination in @names {
       travel.is_quickest(origin, @via(from, to), destination, @seconds[from][to])
     }
@@ -113,4 +113,26 @@ fn TravelTimes.check(self) {
     if @seconds[place].size != @places.size { fail Problem.wrong_row_size(name) }
     if @seconds[place][place] != 0 { fail Problem.time_to_itself(name) }
   }
+}
+
+pub proof fn no_spot_is_a_shortcut(
+  roads: Roads,
+  travel: TravelTimes,
+  from: Spot,
+  stop: Spot,
+  to: Spot,
+) {
+  require roads.are_quickest_in(travel)
+  require from < roads.names.size, stop < roads.names.size, to < roads.names.size
+  claim roads.seconds[from][to] <= roads.seconds[from][stop] + roads.seconds[stop][to]
+
+  rides.stopping_saves_no_time(
+    travel.seconds,
+    travel.row_of(roads.names[from]),
+    roads.via(from, stop).map(name => travel.row_of(name)),
+    travel.row_of(roads.names[stop]),
+    roads.via(stop, to).map(name => travel.row_of(name)),
+    travel.row_of(roads.names[to]),
+    roads.seconds[from][to],
+  )
 }

@@ -1,7 +1,7 @@
 // Finds the quickest route for every group of a run's orders.
 import ./groups { Group, OrderId, max_orders, nobody }
 
-part proofs/routes
+part proofs/routes, proofs/fewer_orders
 
 // A spot is a place where the courier starts or stops, so there's the start and two for each order.
 pub const max_spots = 1 + 2 * max_orders
@@ -78,6 +78,23 @@ pub spec fn Job.is_best(self, group: Group, route: Route) -> Bool {
 
 pub spec fn Job.are_twins(self, a: OrderId, b: OrderId) -> Bool {
   a < @trips.size and b < @trips.size and @trips[a] == @trips[b]
+}
+
+pub spec fn Job.visits(self, spot: Spot) -> Bool {
+  spot == @start or @trips.any(trip => trip.pickup == spot or trip.dropoff == spot)
+}
+
+// Calling at one of the job's spots on the way between two others never saves time.
+pub spec fn Job.has_no_shortcuts(self) -> Bool {
+  every from: Spot {
+    every stop: Spot {
+      every to: Spot {
+        if @visits(from) and @visits(stop) and @visits(to) {
+          @seconds[from][to] <= @seconds[from][stop] + @seconds[stop][to]
+        }
+      }
+    }
+  }
 }
 
 // Returns a route for each group, at the group's index.

@@ -46,6 +46,17 @@ pub spec fn are_interchangeable(prices: [Pay], a: OrderId, b: OrderId) -> Bool {
   }
 }
 
+// No order makes a group cheaper by joining it.
+pub spec fn never_fall(prices: [Pay]) -> Bool {
+  every group: Group {
+    every order: OrderId {
+      if group.index < prices.size {
+        cents_for(prices, group.without(order)) <= cents_for(prices, group)
+      }
+    }
+  }
+}
+
 // Returns each order's share, in whole cents. The cents that rounding leaves over go to the largest
 // fractions, and in a tie to the order that's listed first. No order may make a group cheaper.
 pub fn shares(prices: [Pay], count: OrderCount) -> List<Money> {

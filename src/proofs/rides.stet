@@ -42,3 +42,40 @@ proof fn quickest_once_settled(direct: [List<u32>], origin: Int, rides: [Ride]) 
     }
   }
 }
+
+proof fn times_add_up(
+  direct: [List<u32>],
+  from: Int,
+  there: [Int],
+  stop: Int,
+  onward: [Int],
+  to: Int,
+) {
+  decreases onward.size
+  claim time_via(direct, from, there + [stop] + onward, to)
+    == time_via(direct, from, there, stop) + time_via(direct, stop, onward, to)
+
+  if onward.last() is some(last) {
+    times_add_up(direct, from, there, stop, onward[..onward.size - 1], last)
+  }
+}
+
+// Two rides in a row are one detour, so they can't beat the quickest ride.
+pub proof fn stopping_saves_no_time(
+  direct: [List<u32>],
+  from: Int,
+  there: [Int],
+  stop: Int,
+  onward: [Int],
+  to: Int,
+  seconds: Int,
+) {
+  require are_listed(direct, there), 0 <= stop < direct.size, are_listed(direct, onward)
+  require takes_at_least(direct, from, to, seconds)
+  claim seconds <= time_via(direct, from, there, stop) + time_via(direct, stop, onward, to)
+
+  spec whole = Detour { via: there + [stop] + onward }
+  times_add_up(direct, from, there, stop, onward, to)
+  prove are_listed(direct, whole.via)
+  prove seconds <= time_via(direct, from, whole.via, to)
+}
