@@ -58,10 +58,12 @@ pub spec fn never_fall(prices: [Pay]) -> Bool {
 }
 
 // Returns each order's share, in whole cents. The cents that rounding leaves over go to the largest
-// fractions, and in a tie to the order that's listed first. No order may make a group cheaper.
+// fractions, and in a tie to the order that's listed first.
 pub fn shares(prices: [Pay], count: OrderCount) -> List<Money> {
   require prices.size == 1 << count, prices[0] == 0
+  proved require never_fall(prices)
 
+  claim never panics except ["deep recursion"]
   claim result.size == count and result.all(share => share >= 0)
   claim result.sum(share => share.units) == cents_for(prices, Group.first(count))
 
@@ -87,6 +89,10 @@ pub fn shares(prices: [Pay], count: OrderCount) -> List<Money> {
   proof outsiders_have_no_value(prices, everyone)
   prove weights.sum() == all_values(prices, everyone)
   prove weights.sum() == joinings(count) * whole.units
+  prove every order, weight in weights { weight >= 0 } by {
+    no_value_is_negative(prices, everyone, order)
+  }
+
   if weights.all(weight => weight == 0) { return List.filled(count, Money(0)) }
 
   whole.split_by_weights(weights) else panic("no order makes a group cheaper")
@@ -96,12 +102,17 @@ pub fn shares(prices: [Pay], count: OrderCount) -> List<Money> {
 // When it joins last, it adds the same however the others came. When another joins last, it adds
 // what it would have if that one had never come.
 fn total_added(prices: [Pay], group: Group, order: OrderId) -> Int {
-  require group.has(order)
+  decreases group.size()
+  require group.has(order), group.index < prices.size
   claim result == scaled_value(prices, group, order)
+  claim result.abs() <= joinings(group.size()) * pay.max_pay.units
 
   var total = 0
   for last in 0..max_orders {
     invariant total == range_list(0, last).sum(each => term(prices, group, order, each))
+    invariant total.abs()
+      <= range_list(0, last).count(each => group.has(each)) * joinings(group.size() - 1)
+        * pay.max_pay.units
 
     if not group.has(last) { continue }
     earlier = group.without(last)

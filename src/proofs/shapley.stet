@@ -1,5 +1,5 @@
-// Two facts about Shapley values, each by induction on the group: they add up to its price, and
-// they're equal for interchangeable orders.
+// Three facts about Shapley values, each by induction on the group: they add up to its price,
+// they're equal for interchangeable orders, and none is negative if prices never fall.
 part of shapley
 
 proof fn sum_of_six(f: fn(Int) -> Int) {
@@ -111,5 +111,15 @@ proof fn equal_values(prices: [Pay], group: Group, a: OrderId, b: OrderId) {
     }
 
     equal_by_terms(prices, group, group, a, b)
+  }
+}
+
+proof fn no_value_is_negative(prices: [Pay], group: Group, order: OrderId) {
+  decreases group.size()
+  require never_fall(prices), group.index < prices.size
+  claim scaled_value(prices, group, order) >= 0
+
+  prove every last in 0..max_orders { term(prices, group, order, last) >= 0 } by {
+    if group.has(last) { no_value_is_negative(prices, group.without(last), order) }
   }
 }
