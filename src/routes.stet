@@ -99,6 +99,8 @@ pub spec fn Job.has_no_shortcuts(self) -> Bool {
 
 // Returns a route for each group, at the group's index.
 pub fn Job.best_routes(self) -> List<Route> {
+  claim terminates
+  claim never panics except ["deep recursion"]
   claim result.size == 1 << @trips.size
   claim every index, route in result { @is_best(Group { index }, route) }
 
@@ -121,7 +123,8 @@ fn Job.outset(self, group: Group) -> Progress {
 
 // Tries every stop that could come next. In a tie, the order that's listed first goes first.
 fn Job.best_finish(self, progress: Progress, edit known: Map<Progress, Route>) -> Route {
-  proved require @are_best_finishes(known)
+  decreases progress.stops_left()
+  proved require @are_best_finishes(known) and @has_orders_of(progress)
   claim @is_best_finish(progress, result) and @are_best_finishes(known)
 
   if known.get(progress) is some(route) { return route }
@@ -142,11 +145,13 @@ fn Job.best_finish(self, progress: Progress, edit known: Map<Progress, Route>) -
 
     stop = @next_stop(progress, order) else continue
     rest = @best_finish(progress.after(stop), edit known)
+    proof duration_is_bounded(self, progress.after(stop), rest.stops)
     seconds = rest.seconds + @seconds[progress.at][stop.spot]
     if best is some(route) and route.seconds <= seconds { continue }
     best = Route { stops: [stop] + rest.stops, seconds }
   }
 
+  proof has_a_next_stop(self, progress)
   route = best else panic("there's always a next stop, since any order fits in an empty bag")
   proof best_of_next_stops(self, progress, route)
   known[progress] = route

@@ -51,6 +51,33 @@ proof fn best_of_next_stops(job: Job, progress: Progress, route: Route) {
   claim job.is_best_finish(progress, route)
 }
 
+spec fn Job.has_orders_of(self, progress: Progress) -> Bool {
+  every order in @trips.size..max_orders {
+    not progress.waiting.has(order) and not progress.in_bag.has(order)
+  }
+}
+
+spec fn Progress.stops_left(self) -> Int { 2 * @waiting.size() + @in_bag.size() }
+
+proof fn has_a_next_stop(job: Job, progress: Progress) {
+  require job.has_orders_of(progress), not progress.is_done()
+  claim any order in 0..job.trips.size { job.next_stop(progress, order) is not none }
+
+  groups.same_members(progress.waiting, nobody)
+  groups.same_members(progress.in_bag, nobody)
+  prove every order: OrderId { not nobody.has(order) }
+  prove job.exact_load(nobody) == 0
+}
+
+proof fn duration_is_bounded(job: Job, progress: Progress, stops: [Stop]) {
+  decreases stops.size
+  require job.can_follow(progress, stops)
+  claim stops.size <= progress.stops_left()
+  claim job.duration(progress.at, stops) <= (stops.size + 1) * u32.max_value()
+
+  if stops.first() is some(stop) { duration_is_bounded(job, progress.after(stop), stops[1..]) }
+}
+
 spec fn one_if(condition: Bool) -> Int {
   if condition { 1 } else { 0 }
 }
