@@ -32,9 +32,9 @@ pub type Bill {
   pub readonly price_list: PriceList,
 }
   claim @lines.sum(line => line.charge.units) + @subsidy.units == @courier_pay.units
-  claim @subsidy >= 0
+  claim @subsidy >= 0 and @courier_pay <= pay.max_pay
   claim @lines.size == @price_list.job.trips.size
-  claim every line in @lines { 0 <= line.charge <= line.share }
+  claim every line in @lines { 0 <= line.charge <= line.share <= @courier_pay }
   claim every line in @lines {
     if line.order.cap is some(cap) { line.charge <= cap }
   }
@@ -50,6 +50,15 @@ pub fn Run.deliveries(self) -> List<Delivery> { @orders.map(order => order.deliv
 
 // Fails with a Problem.
 pub fn split(run: Run) -> Bill {
+  // A valid run always gets its bill, and a faulty one is refused.
+  claim terminates
+  claim never panics except ["deep recursion"]
+  claim if pricing.can_be_ridden(run.courier, run.deliveries(), run.travel) {
+    succeeds or pricing.costs_too_much(run.courier, run.deliveries(), run.travel)
+  } else {
+    fails
+  }
+
   claim if succeeds { result.lines.map(line => line.order) == run.orders }
   claim if succeeds {
     result.price_list.is_for(run.courier, run.deliveries(), run.travel)
@@ -129,6 +138,7 @@ pub spec fn Bill.agrees_with(self, statement: Statement) -> Bool {
 
 // Restaurants are listed as they first appear in the run.
 pub fn Bill.statements(self) -> List<Statement> {
+  claim never panics
   claim result.sum(statement => statement.charge.units) + @subsidy.units == @courier_pay.units
   claim every statement in result { @agrees_with(statement) }
 
@@ -170,6 +180,7 @@ fn Bill.statement_for(self, restaurant: Str) -> Statement {
       == range_list(0, id).filter(each => @lines[each].order.restaurant == restaurant)
     invariant share.units == cents_shared(@lines[..id], restaurant)
     invariant charge.units == cents_charged(@lines[..id], restaurant)
+    invariant 0 <= charge.units <= share.units <= id * pay.max_pay.units
 
     if line.order.restaurant != restaurant { continue }
     orders.push(id)

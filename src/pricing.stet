@@ -34,30 +34,68 @@ pub type PriceList {
 
   claim shapley.never_fall(@prices)
 
-// The list was worked out for this courier and these deliveries, by the quickest rides in this
-// table.
+// The job is this courier's and has these deliveries, and its times are the quickest in this table.
+pub spec fn is_job_for(
+  job: Job,
+  roads: Roads,
+  courier: Courier,
+  deliveries: [Delivery],
+  travel: TravelTimes,
+) -> Bool {
+  roads.are_quickest_in(travel)
+    and job.seconds == roads.seconds
+    and roads.is_spot_of(job.start, courier.start)
+    and job.is_round_trip == courier.round_trip
+    and job.bag_capacity == courier.bag_capacity
+    and job.trips.size == deliveries.size
+    and every order, trip in job.trips {
+      roads.is_spot_of(trip.pickup, deliveries[order].pickup)
+        and roads.is_spot_of(trip.dropoff, deliveries[order].dropoff)
+        and trip.size == deliveries[order].size
+    }
+}
+
 pub spec fn PriceList.is_for(
   self,
   courier: Courier,
   deliveries: [Delivery],
   travel: TravelTimes,
 ) -> Bool {
-  @rates == courier.rates
-    and @roads.are_quickest_in(travel)
-    and @job.seconds == @roads.seconds
-    and @roads.is_spot_of(@job.start, courier.start)
-    and @job.is_round_trip == courier.round_trip
-    and @job.bag_capacity == courier.bag_capacity
-    and @job.trips.size == deliveries.size
-    and every order, trip in @job.trips {
-      @roads.is_spot_of(trip.pickup, deliveries[order].pickup)
-        and @roads.is_spot_of(trip.dropoff, deliveries[order].dropoff)
-        and trip.size == deliveries[order].size
+  @rates == courier.rates and is_job_for(@job, @roads, courier, deliveries, travel)
+}
+
+pub spec fn can_be_ridden(courier: Courier, deliveries: [Delivery], travel: TravelTimes) -> Bool {
+  deliveries.size <= 6
+    and travel.is_valid()
+    and travel.places.has(courier.start)
+    and every delivery in deliveries {
+      delivery.size <= courier.bag_capacity
+        and travel.places.has(delivery.pickup)
+        and travel.places.has(delivery.dropoff)
     }
 }
 
+// Even by its best route, some group of the orders would cost more than max_pay.
+pub spec fn costs_too_much(courier: Courier, deliveries: [Delivery], travel: TravelTimes) -> Bool {
+  any job: Job {
+    any roads: Roads { is_job_for(job, roads, courier, deliveries, travel) } and any group: Group {
+      any route: Route {
+        job.is_best(group, route)
+          and courier.rates.cents_owed(group.size(), route.seconds) > pay.max_pay.units
+      }
+    }
+  }
+}
+
 pub fn PriceList.new(courier: Courier, deliveries: [Delivery], travel: TravelTimes) -> PriceList {
+  claim terminates
+  claim never panics except ["deep recursion"]
   claim if succeeds { result.is_for(courier, deliveries, travel) }
+  claim if can_be_ridden(courier, deliveries, travel) {
+    succeeds or (fails Problem.pay_too_large and costs_too_much(courier, deliveries, travel))
+  } else {
+    fails
+  }
 
   if deliveries.size > max_orders { fail Problem.too_many_orders(deliveries.size) }
   if deliveries.find_where(delivery => delivery.size > courier.bag_capacity) is some(order) {

@@ -83,6 +83,7 @@ pub spec fn Roads.is_spot_of(self, spot: Spot, name: Str) -> Bool {
 }
 
 pub fn Roads.spot(self, name: Str) -> Spot {
+  require @names.any(each => each == name)
   claim @is_spot_of(result, name)
 
   @names.find_where(each => each == name) else panic("the roads were built for this place")
