@@ -3,7 +3,7 @@
 import ./groups { Group, OrderCount, OrderId, max_orders }
 import ./pay { Money, Pay }
 
-part proofs/shapley
+part proofs/shapley, proofs/joinings
 
 pub spec fn cents_for(prices: [Pay], group: Group) -> Int { prices.get(group.index)?.units else 0 }
 
