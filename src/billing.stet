@@ -46,7 +46,13 @@ pub fn Order.delivery(self) -> Delivery {
   Delivery { pickup: @pickup, dropoff: @dropoff, size: @size }
 }
 
-pub fn Run.deliveries(self) -> List<Delivery> { @orders.map(order => order.delivery()) }
+pub fn Run.deliveries(self) -> List<Delivery> {
+  claim result.size == @orders.size and every id, order in @orders {
+    result[id] == Delivery { pickup: order.pickup, dropoff: order.dropoff, size: order.size }
+  }
+
+  @orders.map(order => order.delivery())
+}
 
 // Fails with a Problem.
 pub fn split(run: Run) -> Bill {
@@ -91,6 +97,7 @@ pub fn split(run: Run) -> Bill {
   for id, order in run.orders {
     invariant lines.sum(line => line.charge.units) + subsidy.units
       == shares[..id].sum(share => share.units)
+    invariant 0 <= subsidy.units <= id * pay.max_pay.units  // So it can't overflow.
 
     share = shares[id]
     charge = if order.cap is some(cap) { min(share, cap) } else { share }
@@ -111,7 +118,11 @@ pub data Statement {
 }
 
 // This is negative if the restaurant would have done better alone.
-pub fn Statement.saving(self) -> Money { @alone - @charge }
+pub fn Statement.saving(self) -> Money {
+  claim @charge.units + result.units == @alone.units
+
+  @alone - @charge
+}
 
 // The cents that this restaurant's orders are charged.
 pub spec fn cents_charged(lines: [Line], restaurant: Str) -> Int {

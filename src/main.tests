@@ -42,6 +42,37 @@ test "--routes lists every subset, with the shortcuts that it takes" with scenar
   })
 }
 
+// A ride to either side costs 3.00, and the run to both costs 9.00.
+const both_ways = """
+  \{
+    "courier": \{ "start": "Market", "bag_capacity": 3, "rates": \{ "per_hour": 18 } },
+    "travel": \{
+      "places": ["West", "Market", "East"],
+      "seconds": [[0, 600, 1200], [600, 0, 600], [1200, 600, 0]]
+    },
+    "orders": [
+      \{ "restaurant": "Diner", "pickup": "Market", "dropoff": "East" },
+      \{ "restaurant": "Bakery", "pickup": "Market", "dropoff": "West" },
+      \{ "restaurant": "Diner", "pickup": "Market", "dropoff": "East", "cap": 1.25 }
+    ]
+  }
+  """
+
+const both_ways_charges = """
+  Restaurant             Orders  Alone  Share  Charge  Saving
+  Diner                  1+3      3.00   4.00    3.25   -0.25  capped
+  Bakery                 2        3.00   5.00    5.00   -2.00
+  Cooperative's subsidy                          0.75
+  Courier's pay                                  9.00
+
+  """
+
+test "a restaurant's orders are printed as one row, which can show a loss" with scenarios {
+  with_tool(() => {
+    expect run_command("", input: both_ways) == CommandResult { stdout: both_ways_charges }
+  })
+}
+
 fn expect_refusal(right: Str, wrong: Str, message: Str) {
   expect run_command("", input: lunch.replace(right, wrong))
     == CommandResult { exit_code: 1, stderr: "split-run: {message}\n" }

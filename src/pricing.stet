@@ -145,6 +145,7 @@ pub fn PriceList.covers(self, group: Group) -> Bool {
 pub fn PriceList.route(self, group: Group) -> read Route {
   require @covers(group)
   proved require @covers(group)
+  claim @job.is_best(group, result)
 
   @routes[group.index]
 }
@@ -152,6 +153,7 @@ pub fn PriceList.route(self, group: Group) -> read Route {
 pub fn PriceList.price(self, group: Group) -> Pay {
   require @covers(group)
   proved require @covers(group)
+  claim result.units == @rates.cents_owed(group.size(), @route(group).seconds)
 
   @prices[group.index]
 }
