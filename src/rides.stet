@@ -50,7 +50,8 @@ pub fn quickest_from(direct: [List<u32>], origin: Size) -> List<Ride> {
   var is_settled = List.filled(direct.size, false)
   while nearest_unsettled(rides, is_settled) is some(place) {
     decreases is_settled.count(settled => not settled)
-    invariant rides.size == direct.size and is_settled.size == direct.size
+
+    // Every ride is a real one, and no leg from a settled place improves it.
     invariant every to, ride in rides { is_possible(direct, origin, to, ride) }
     invariant every done in 0..direct.size {
       every to in 0..direct.size {
@@ -60,6 +61,7 @@ pub fn quickest_from(direct: [List<u32>], origin: Size) -> List<Ride> {
       }
     }
 
+    // Places are settled nearest first.
     invariant every done in 0..direct.size {
       every to in 0..direct.size {
         if is_settled[done] and not is_settled[to] { rides[done].seconds <= rides[to].seconds }

@@ -135,7 +135,7 @@ fn Job.best_finish(self, progress: Progress, edit known: Map<Progress, Route>) -
 
   var best: Route? = none
   for order in 0..@trips.size {
-    invariant @are_best_finishes(known)
+    invariant @are_best_finishes(known)  // The cache only ever holds best routes.
     invariant if best is some(route) { @is_finish(progress, route) }
     invariant every tried in 0..order {
       if @next_stop(progress, tried) is some(stop) {

@@ -22,17 +22,14 @@ proof fn can_skip(job: Job, progress: Progress, stops: [Stop], order: OrderId, a
 
   if stops.first() is some(stop) {
     spec next = progress.after(stop)
-    spec rest = skipping(stops[1..], order)
     if stop.order == order {
       can_skip(job, next, stops[1..], order, at)
       prove next.without(order, at) == fewer
-      prove skipping(stops, order) == rest
     } else {
       can_skip(job, next, stops[1..], order, stop.spot)
       lighter_without(job, progress.in_bag, order)
       prove job.next_stop(fewer, stop.order) == stop
       prove next.without(order, stop.spot) == fewer.after(stop)
-      prove skipping(stops, order) == [stop] + rest
     }
   }
 }
@@ -42,18 +39,7 @@ proof fn skipping_takes_no_longer(job: Job, from: Spot, stops: [Stop], order: Or
   require job.has_no_shortcuts(), job.visits(from), every stop in stops { job.visits(stop.spot) }
   claim job.duration(from, skipping(stops, order)) <= job.duration(from, stops)
 
-  if stops.first() is some(stop) {
-    spec rest = skipping(stops[1..], order)
-    skipping_takes_no_longer(job, stop.spot, stops[1..], order)
-    if stop.order == order {
-      prove skipping(stops, order) == rest
-      prove job.visits(job.start) and job.visits(stop.spot)
-      prove if rest.first() is some(next) { job.visits(next.spot) }
-      prove job.duration(from, rest) <= job.seconds[from][stop.spot] + job.duration(stop.spot, rest)
-    } else {
-      prove skipping(stops, order) == [stop] + rest
-    }
-  }
+  if stops.first() is some(stop) { skipping_takes_no_longer(job, stop.spot, stops[1..], order) }
 }
 
 pub proof fn fewer_orders_take_no_longer(
@@ -67,7 +53,6 @@ pub proof fn fewer_orders_take_no_longer(
   require job.is_best(group, whole), job.is_best(group.without(order), fewer)
   claim fewer.seconds <= whole.seconds
 
-  serves_from_the_outset(job, group, whole.stops)
   can_skip(job, job.outset(group), whole.stops, order, job.start)
   serves_from_the_outset(job, group.without(order), skipping(whole.stops, order))
   skipping_takes_no_longer(job, job.start, whole.stops, order)

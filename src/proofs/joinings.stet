@@ -71,8 +71,6 @@ proof fn sequence_count(group: Group) {
   } by {
     if group.has(last) { sequence_count(group.without(last)) }
   }
-
-  sum_of_six(last => if 0 <= last < max_orders { ending_with(group, count, last).size } else { 0 })
 }
 
 proof fn sequences_have_everyone(group: Group) {
@@ -151,11 +149,6 @@ proof fn added_in_all(prices: [Pay], group: Group, order: OrderId) {
 proof fn joining_by_last(group: Group, earlier: [OrderId], last: OrderId) {
   claim is_joining_of(group, earlier + [last])
     == (group.has(last) and is_joining_of(group.without(last), earlier))
-
-  prove every order: OrderId {
-    (earlier + [last]).count_of(order)
-      == earlier.count_of(order) + if order == last { 1 } else { 0 }
-  }
 }
 
 proof fn matches_by_last(
@@ -166,10 +159,6 @@ proof fn matches_by_last(
 ) {
   claim starts.map(start => start + [added]).count(each => each == earlier + [last])
     == if added == last { starts.count(each => each == earlier) } else { 0 }
-
-  prove every start in starts {
-    (start + [added] == earlier + [last]) == (added == last and start == earlier)
-  }
 }
 
 proof fn listed_once(group: Group, sequence: [OrderId]) {

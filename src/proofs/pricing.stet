@@ -38,6 +38,8 @@ proof fn pay_never_falls(job: Job, rates: Rates, best: [Route]) {
     spec whole = best[group.index]
     spec fewer = best[rest.index]
     routes.fewer_orders_take_no_longer(job, group, order, whole, fewer)
+
+    // The rates can't make up for a ride that's no longer and has no more orders.
     pay.more_work_never_pays_less(rates, rest.size(), fewer.seconds, group.size(), whole.seconds)
   }
 }

@@ -74,8 +74,5 @@ pub proof fn stopping_saves_no_time(
   require takes_at_least(direct, from, to, seconds)
   claim seconds <= time_via(direct, from, there, stop) + time_via(direct, stop, onward, to)
 
-  spec whole = Detour { via: there + [stop] + onward }
   times_add_up(direct, from, there, stop, onward, to)
-  prove are_listed(direct, whole.via)
-  prove seconds <= time_via(direct, from, whole.via, to)
 }

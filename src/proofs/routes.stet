@@ -64,9 +64,11 @@ proof fn has_a_next_stop(job: Job, progress: Progress) {
   claim any order in 0..job.trips.size { job.next_stop(progress, order) is not none }
 
   groups.same_members(progress.waiting, nobody)
-  groups.same_members(progress.in_bag, nobody)
-  prove every order: OrderId { not nobody.has(order) }
-  prove job.exact_load(nobody) == 0
+
+  // With nothing to deliver, the bag has room for any order that's waiting.
+  prove job.exact_load(nobody) == 0 by {
+    prove every order: OrderId { not nobody.has(order) }
+  }
 }
 
 proof fn duration_is_bounded(job: Job, progress: Progress, stops: [Stop]) {
