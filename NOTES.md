@@ -10,16 +10,20 @@
 2. A cap never reduces the courier's pay, and never raises anyone else's charge.
 3. No order is charged more than its cap or its share, or less than nothing.
 4. Every priced route collects each of its orders before delivering it, leaves none behind, and never overfills the bag.
-5. Every priced route is the best one: no other route for those orders is quicker.
+5. Every priced route is the best one: by the given travel times, no other route for those orders is quicker.
 6. An order's share is what it adds to the pay, averaged over every order of joining, to within a cent.
 7. Identical orders on identical terms pay the same, within a cent.
+8. Adding an order never makes a group cheaper.
+9. Each restaurant gets one statement, for all of its orders and nobody else's.
+10. A run always gets a bill, unless a rule below refuses it.
 
 ## Other rules
 - Only travel is paid by the hour, and a part of a cent is rounded up for the courier. Time at a stop is what `per_order` is for.
-- If riding through another listed place is quicker than the direct time, the route goes that way, even if no order stops there.
+- If riding through another listed place is quicker than the direct time, the route goes that way, even if no order stops there. In a tie, it goes direct.
 - Cents left over from rounding go to the orders with the largest fractions, and in a tie to the one listed first. Caps apply after that.
 - Among equally quick routes, the order listed first is served first.
 - A restaurant's price alone is for one run with all of its own orders, at the same rates and with no cap.
+- Restaurants are listed as they first appear in the run.
 - Names of places and restaurants are compared exactly, including case.
 - A run with no orders costs nothing, whatever the minimum.
 - A run is refused if it has over six orders, an order bigger than the bag, a place that's unknown or listed twice, a table that isn't square, or a time other than 0 from a place to itself.

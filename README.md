@@ -64,14 +64,23 @@ fn main() {
 `price` and `route` take only groups of the run's own orders, and `stet prove` refuses a program that could pass another, such as `Group.of([2])` here. If the group comes from outside, ask `bill.price_list.covers(group)` first.
 
 ## What's proved
-These hold for every bill that `split` returns:
-- The orders' charges plus the subsidy equal the courier's pay, to the cent.
-- That pay, like every subset's price, is what the rates give for its route. Changing caps changes neither the pay nor any share.
+A valid run always gets a bill, unless the best route for some of its orders would pay over 100 trillion. Any other run is refused. A run is valid if it has at most six orders, each fits the bag, its places are all listed, and its table is square, with no place twice and 0 from each place to itself. `split` always ends, and neither it nor `statements` panics, given enough memory and stack.
+
+These hold for every bill:
+- The restaurants' charges in `statements` plus the subsidy equal the courier's pay, to the cent. So do the orders' charges plus the subsidy.
+- Each restaurant has one statement. It lists just that restaurant's orders, totals their shares and charges, and has the price of one run with only those orders, and the saving on it.
+- The pay, like every subset's price, is what the rates give for its route. Changing caps changes neither the pay nor any share.
 - An order is charged its share or its cap, whichever is less.
-- Every priced route collects each of its orders once and later delivers it, at the right places, and never overfills the bag. No other such route is quicker, given the times between stops. Finding those times, with their shortcuts, is only tested.
-- Each share is less than a cent from the order's exact Shapley value. That value is defined by who joins last, and it's only tested that this equals the average over every order of joining.
+- Adding an order never makes a subset cheaper, and no share is negative.
+- Every priced route collects each of its orders once and later delivers it, at the right places, and never overfills the bag. No other such route is quicker.
+- The time between two stops is the quickest that the given table allows, through any of its places. Riding through the places that `Roads.via` lists takes exactly that time, and it lists none if the direct ride is as quick.
+- Each share is less than a cent from what the order adds to the price, averaged over every order of joining.
 - Two orders with the same pickup, drop-off, size and cap pay the same, within a cent.
 
-That no share is negative is checked on every call, which would panic otherwise.
+The proofs begin at a `Run` and stop at the `Bill` and its statements. If you call `shapley.shares` with prices of your own, `stet prove` has you show that no order makes a group cheaper. A build that skips the proofs, such as `stet run`, doesn't test that, and panics if a share would be negative. It does check the group on every call of `price` and `route`.
 
-The rest is only tested: that a valid run always gets a bill and a faulty one is refused, that no order on a round trip pays more than it would alone, each restaurant's totals, reading the JSON and printing the tables. Whole bills are compared with a brute-force model, which tries every route and every order of joining.
+## What's only tested
+- Who gets a spare cent, which of two equally quick routes is taken, and the order in which restaurants are listed. Whole bills are compared, to the cent and stop by stop, with a brute-force model that tries every route and every order of joining.
+- That no order on a round trip pays more than it would alone.
+- Which `Problem` names a faulty run's mistake.
+- The command: reading the JSON, printing the tables and routes, and its exit codes, apart from 3, which has no test.
