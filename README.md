@@ -29,17 +29,13 @@ A run is JSON, as in [examples/lunch.json](examples/lunch.json):
 | `orders` | Each has a `restaurant`, a `pickup`, a `dropoff`, and optionally a `size` (1 by default) and a `cap` on its charge. |
 
 ## The library
-`billing.split` takes a `Run`, and returns a `Bill` or fails with a `Problem`. Save this as src/demo.stet:
+Add it to your project with `stet add DIR coop/split_run`, where DIR is this folder. `split` takes a `Run`, and returns a `Bill` or fails with a `Problem`.
 
 ```stet
-import ./billing { Order, Run }
-import ./groups { Group }
-import ./pay { Rates }
-import ./pricing { Courier }
-import ./roads { TravelTimes }
+import coop/split_run { Courier, Group, Order, Rates, Run, TravelTimes }
 
 fn main() {
-  bill = billing.split(Run {
+  bill = split_run.split(Run {
     courier: Courier { start: "Market", bag_capacity: 2, rates: Rates { per_hour: 18 } },
     travel: TravelTimes {
       places: ["Market", "Near", "Far"],
