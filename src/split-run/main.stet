@@ -3,7 +3,7 @@ import cli
 import io
 import json
 import system
-import ./billing { Run }
+import split_run { Run }
 import ./report
 
 // Divides a courier's run among its restaurants. With no FILE, it reads standard input.
@@ -26,7 +26,7 @@ fn main() -> u8 {
 
   // Reading is strict, since a misspelled cap or rate would otherwise change the bill unnoticed.
   run = json.decode_strict<Run>(input) catch e { return report_error(1, "{e}") }
-  bill = billing.split(run) catch e { return report_error(1, "{e}") }
+  bill = split_run.split(run) catch e { return report_error(1, "{e}") }
 
   var output = report.charges(bill)
   if options.routes { output += "\n{report.priced_routes(bill.price_list)}" }

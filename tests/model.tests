@@ -1,12 +1,7 @@
 // Compares whole bills with a slow reading of the spec, which tries every sequence of stops and
 // every order of joining. The model itself calls nothing of the library's.
 import random
-import ./billing { Bill, Order, Run }
-import ./groups { Group }
-import ./pay { Money, Rates }
-import ./pricing { Courier, PriceList }
-import ./roads { Roads, TravelTimes }
-import ./routes { Action }
+import split_run { Action, Bill, Courier, Group, Money, Order, PriceList, Rates, Roads, Run, TravelTimes }
 
 type Model { run: Run, rides: List<List<Int>> }
 
@@ -103,7 +98,7 @@ fn expect_as_modeled(run: Run) {
   shares = modeled_shares(everyone, quotes)
   charges = everyone.map(id => min(shares[id], run.orders[id].cap?.units else shares[id]))
 
-  bill = billing.split(run)
+  bill = split_run.split(run)
   expect bill.courier_pay.units == quotes[everyone].cents
   expect bill.lines.sum(line => line.charge) + bill.subsidy == bill.courier_pay
   expect bill.lines.map(line => line.order) == run.orders
@@ -251,6 +246,6 @@ test "large runs are billed as the model bills them" {
 }
 
 test "on a round trip, no order pays more than it would alone" (seed: u64, spare_room: Bulk) {
-  bill = billing.split(random_run(seed, 6, 1 + spare_room, round_trip: true))
+  bill = split_run.split(random_run(seed, 6, 1 + spare_room, round_trip: true))
   expect bill.lines.all(line => line.charge <= line.alone)
 }

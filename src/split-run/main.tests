@@ -1,7 +1,7 @@
 // These tests run the real main on a simulated machine.
 import server/scenarios { CommandResult, run_command }
 
-const lunch: Str = embed "../examples/lunch.json"
+const lunch: Str = embed "../../examples/lunch.json"
 const lunch_charges = """
   Restaurant             Orders  Alone  Share  Charge  Saving
   Noodle Bar             1        7.00   2.67    2.67    4.33

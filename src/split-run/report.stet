@@ -1,9 +1,6 @@
 // Lays a bill out for people to read.
 import unicode
-import ./billing { Bill }
-import ./groups { Group, OrderId }
-import ./pricing { PriceList }
-import ./routes { Route, Spot }
+import split_run { Bill, Group, OrderId, PriceList, Route, Spot }
 
 pub fn charges(bill: Bill) -> Text {
   var rows: List<List<Text>> = [["Restaurant", "Orders", "Alone", "Share", "Charge", "Saving"]]
