@@ -3,7 +3,7 @@
 A library, and a small command, that shares the cost of a courier's run among up to six orders. It prices the best route for every subset of the orders, and gives each order its Shapley value: what it adds to the price, averaged over every order of joining. The cooperative pays whatever a contract's cap cuts off.
 
 ## The command
-Build it with `stet release -o out/split-run`.
+Build it with `stet release`.
 
 ```
 $ out/split-run examples/lunch.json
@@ -73,7 +73,7 @@ These hold for every bill:
 - Each share is less than a cent from what the order adds to the price, averaged over every order of joining.
 - Two orders with the same pickup, drop-off, size and cap pay the same, within a cent.
 
-The proofs begin at a `Run` and stop at the `Bill` and its statements. If you call `shapley.shares` with prices of your own, `stet prove` has you show that no order makes a group cheaper. A build that skips the proofs, such as `stet run`, doesn't test that, and panics if a share would be negative. It does check the group on every call of `price` and `route`.
+The proofs begin at a `Run` and stop at the `Bill` and its statements. A build that skips the proofs, such as `stet run`, checks the group on every call of `price` and `route`.
 
 ## What's only tested
 - Who gets a spare cent, which of two equally quick routes is taken, and the order in which restaurants are listed. Whole bills are compared, to the cent and stop by stop, with a brute-force model that tries every route and every order of joining.

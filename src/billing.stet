@@ -1,4 +1,4 @@
-// The library's entry point: `split` divides a run's cost among its orders.
+// Divides a run's cost among its orders, and totals it for each restaurant.
 import json { Json }
 import ./groups { Group, OrderId, nobody }
 import ./pay { Amount, Money }
@@ -42,11 +42,11 @@ pub type Bill {
   // The cooperative only pays for what a cap cuts off.
   claim every line in @lines { line.charge == line.share or line.order.cap == line.charge }
 
-pub fn Order.delivery(self) -> Delivery {
+internal fn Order.delivery(self) -> Delivery {
   Delivery { pickup: @pickup, dropoff: @dropoff, size: @size }
 }
 
-pub fn Run.deliveries(self) -> List<Delivery> {
+internal fn Run.deliveries(self) -> List<Delivery> {
   claim result.size == @orders.size and every id, order in @orders {
     result[id] == Delivery { pickup: order.pickup, dropoff: order.dropoff, size: order.size }
   }

@@ -27,7 +27,7 @@ pub spec fn Rates.cents_owed(self, order_count: Int, seconds: Int) -> Int {
 }
 
 // A part of a cent is rounded up, in the courier's favor. With no orders there's no run to pay for.
-pub fn Rates.pay_for(self, order_count: Size, seconds: Size) -> Pay {
+internal fn Rates.pay_for(self, order_count: Size, seconds: Size) -> Pay {
   claim fails == (@cents_owed(order_count, seconds) > max_pay.units)
   claim if succeeds { result.units == @cents_owed(order_count, seconds) }
 

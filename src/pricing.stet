@@ -55,7 +55,7 @@ pub spec fn is_job_for(
     }
 }
 
-pub spec fn PriceList.is_for(
+internal spec fn PriceList.is_for(
   self,
   courier: Courier,
   deliveries: [Delivery],
@@ -87,7 +87,11 @@ pub spec fn costs_too_much(courier: Courier, deliveries: [Delivery], travel: Tra
   }
 }
 
-pub fn PriceList.new(courier: Courier, deliveries: [Delivery], travel: TravelTimes) -> PriceList {
+internal fn PriceList.new(
+  courier: Courier,
+  deliveries: [Delivery],
+  travel: TravelTimes,
+) -> PriceList {
   claim terminates
   claim never panics except ["deep recursion"]
   claim if succeeds { result.is_for(courier, deliveries, travel) }

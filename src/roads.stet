@@ -42,7 +42,7 @@ pub spec fn TravelTimes.is_quickest(self, from: Text, via: [Text], to: Text, sec
 
 // Measured times can make a direct ride slower than one through another place, and then the courier
 // takes the shortcut. Otherwise an order could speed a route up, and be paid for riding along.
-pub fn Roads.between(names: [Text], travel: TravelTimes) -> Roads {
+internal fn Roads.between(names: [Text], travel: TravelTimes) -> Roads {
   require names.size <= max_spots
   claim succeeds == (travel.is_valid() and names.all(name => travel.places.has(name)))
   claim if succeeds { result.names == names and result.are_quickest_in(travel) }

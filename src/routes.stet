@@ -98,7 +98,7 @@ pub spec fn Job.has_no_shortcuts(self) -> Bool {
 }
 
 // Returns a route for each group, at the group's index.
-pub fn Job.best_routes(self) -> List<Route> {
+internal fn Job.best_routes(self) -> List<Route> {
   claim terminates
   claim never panics except ["deep recursion"]
   claim result.size == 1 << @trips.size
@@ -125,6 +125,7 @@ fn Job.outset(self, group: Group) -> Progress {
 fn Job.best_finish(self, progress: Progress, edit known: Map<Progress, Route>) -> Route {
   decreases progress.stops_left()
   proved require @are_best_finishes(known) and @has_orders_of(progress)
+  claim terminates
   claim @is_best_finish(progress, result) and @are_best_finishes(known)
 
   if known.get(progress) is some(route) { return route }

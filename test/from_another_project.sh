@@ -17,3 +17,9 @@ Diner pays 1.50 in place of 3.00
 Bakery pays 7.00 in place of 9.00
 4 stops, with a subsidy of 0.50
 END
+
+# The library's claims reach its users: the example is proved, and a third order's route is refused.
+stet prove
+sed 's/Group.of(\[0, 1\])/Group.of([2])/' src/main.stet > misuse
+mv misuse src/main.stet
+stet prove 2>&1 | grep -F '`@covers(group)` is false'

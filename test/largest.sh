@@ -2,6 +2,10 @@
 # Bills the largest runs with the built program: six orders at twelve places, all in one bag.
 set -e
 
+scratch=$(mktemp -d)
+trap 'rm -rf "$scratch"' EXIT
+cd "$scratch"
+
 # Prints a one-way run along a street of $1 places that are $2 seconds apart, paid $3 an hour.
 # Order n goes from place n to place n + 6.
 street() {

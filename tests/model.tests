@@ -1,7 +1,9 @@
 // Compares whole bills with a slow reading of the spec, which tries every sequence of stops and
 // every order of joining. The model itself calls nothing of the library's.
 import random
-import split_run { Action, Bill, Courier, Group, Money, Order, PriceList, Rates, Roads, Run, TravelTimes }
+import split_run {
+  Action, Bill, Courier, Group, Money, Order, PriceList, Rates, Roads, Run, TravelTimes,
+}
 
 type Model { run: Run, rides: List<List<Int>> }
 

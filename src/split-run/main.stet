@@ -2,8 +2,8 @@
 import cli
 import io
 import json
-import system
 import split_run { Run }
+import system
 import ./report
 
 // Divides a courier's run among its restaurants. With no FILE, it reads standard input.

@@ -1,6 +1,6 @@
 // Lays a bill out for people to read.
-import unicode
 import split_run { Bill, Group, OrderId, PriceList, Route, Spot }
+import unicode
 
 pub fn charges(bill: Bill) -> Text {
   var rows: List<List<Text>> = [["Restaurant", "Orders", "Alone", "Share", "Charge", "Saving"]]
