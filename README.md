@@ -60,7 +60,7 @@ fn main() {
 `price` and `route` take only groups of the run's own orders, and `stet prove` refuses a program that could pass another, such as `Group.of([2])` here. If the group comes from outside, ask `bill.price_list.covers(group)` first.
 
 ## What's proved
-A valid run always gets a bill, unless the best route for some of its orders would pay over 100 trillion. Any other run is refused. A run is valid if it has at most six orders, each fits the bag, its places are all listed, and its table is square, with no place twice and 0 from each place to itself. `split` always ends, and neither it nor `statements` panics, given enough memory and stack.
+A valid run always gets a bill, unless the best route for some of its orders would pay over 100 trillion. Any other run is refused. A `Problem` always names a mistake that the run really has, with the right order or place. A run is valid if it has at most six orders, each fits the bag, its places are all listed, and its table is square, with no place twice and 0 from each place to itself. `split` always ends, and neither it nor `statements` panics, given enough memory and stack.
 
 These hold for every bill:
 - The restaurants' charges in `statements` plus the subsidy equal the courier's pay, to the cent. So do the orders' charges plus the subsidy.
@@ -78,5 +78,4 @@ The proofs begin at a `Run` and stop at the `Bill` and its statements. A build t
 ## What's only tested
 - Who gets a spare cent, which of two equally quick routes is taken, and the order in which restaurants are listed. Whole bills are compared, to the cent and stop by stop, with a brute-force model that tries every route and every order of joining.
 - That no order on a round trip pays more than it would alone.
-- Which `Problem` names a faulty run's mistake.
 - The command: reading the JSON, printing the tables and routes, and its exit codes, apart from 3, which has no test.

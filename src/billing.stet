@@ -3,6 +3,7 @@ import json { Json }
 import ./groups { Group, OrderId, nobody }
 import ./pay { Amount, Money }
 import ./pricing { Courier, Delivery, PriceList }
+import ./problems { Problem }
 import ./roads { TravelTimes }
 import ./shapley
 
@@ -63,6 +64,11 @@ pub fn split(run: Run) -> Bill {
     succeeds or pricing.costs_too_much(run.courier, run.deliveries(), run.travel)
   } else {
     fails
+  }
+
+  // A refusal never sends anyone looking for a mistake that isn't there.
+  claim if fails Problem(problem) {
+    pricing.has_problem(run.courier, run.deliveries(), run.travel, problem)
   }
 
   claim if succeeds { result.lines.map(line => line.order) == run.orders }

@@ -87,6 +87,26 @@ pub spec fn costs_too_much(courier: Courier, deliveries: [Delivery], travel: Tra
   }
 }
 
+// The run really has this mistake, in the order or at the place that the problem names.
+pub spec fn has_problem(
+  courier: Courier,
+  deliveries: [Delivery],
+  travel: TravelTimes,
+  problem: Problem,
+) -> Bool {
+  match problem {
+    :too_many_orders(count) => count == deliveries.size and count > 6
+    :too_big_for_bag(order) =>
+      order < deliveries.size and deliveries[order].size > courier.bag_capacity
+    :unknown_place(name) => {
+      is_a_stop = deliveries.any(delivery => name == delivery.pickup or name == delivery.dropoff)
+      (name == courier.start or is_a_stop) and not travel.places.has(name)
+    }
+    :pay_too_large => costs_too_much(courier, deliveries, travel)
+    else => travel.has_problem(problem)
+  }
+}
+
 internal fn PriceList.new(
   courier: Courier,
   deliveries: [Delivery],
@@ -95,6 +115,7 @@ internal fn PriceList.new(
   claim terminates
   claim never panics except ["deep recursion"]
   claim if succeeds { result.is_for(courier, deliveries, travel) }
+  claim if fails Problem(problem) { has_problem(courier, deliveries, travel, problem) }
   claim if can_be_ridden(courier, deliveries, travel) {
     succeeds or (fails Problem.pay_too_large and costs_too_much(courier, deliveries, travel))
   } else {

@@ -16,6 +16,22 @@ pub spec fn TravelTimes.is_valid(self) -> Bool {
   }
 }
 
+// The table really has this mistake, at the place that the problem names.
+internal spec fn TravelTimes.has_problem(self, problem: Problem) -> Bool {
+  match problem {
+    :wrong_row_count(rows, places) =>
+      rows == @seconds.size and places == @places.size and rows != places
+    :repeated_place(name) => @places.count_of(name) > 1
+    :wrong_row_size(name) => any place, row in @seconds {
+      @places.get(place) == name and row.size != @places.size
+    }
+    :time_to_itself(name) => any place, row in @seconds {
+      @places.get(place) == name and (row.get(place) else 0) != 0
+    }
+    else => false
+  }
+}
+
 // This is -1 for a place that isn't listed.
 pub spec fn TravelTimes.row_of(self, name: Text) -> Int { @places.find(name) else -1 }
 
@@ -46,6 +62,12 @@ internal fn Roads.between(names: [Text], travel: TravelTimes) -> Roads {
   require names.size <= max_spots
   claim succeeds == (travel.is_valid() and names.all(name => travel.places.has(name)))
   claim if succeeds { result.names == names and result.are_quickest_in(travel) }
+  claim if fails Problem(problem) {
+    match problem {
+      :unknown_place(name) => names.has(name) and not travel.places.has(name)
+      else => travel.has_problem(problem)
+    }
+  }
 
   travel.check()
   places = names.map(name => travel.places.find(name) else fail Problem.unknown_place(name))
@@ -105,11 +127,14 @@ fn TravelTimes.names_of(self, rows: [Int]) -> List<Text> {
 
 fn TravelTimes.check(self) {
   claim succeeds == @is_valid()
+  claim if fails Problem(problem) { @has_problem(problem) }
 
   if @seconds.size != @places.size { fail Problem.wrong_row_count(@seconds.size, @places.size) }
 
   var seen = Set<Text>()
   for place, name in @places {
+    invariant every other: Text { seen.has(other) == @places[..place].has(other) }
+
     if not seen.add(name) { fail Problem.repeated_place(name) }
     if @seconds[place].size != @places.size { fail Problem.wrong_row_size(name) }
     if @seconds[place][place] != 0 { fail Problem.time_to_itself(name) }
