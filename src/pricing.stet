@@ -75,13 +75,14 @@ pub spec fn can_be_ridden(courier: Courier, deliveries: [Delivery], travel: Trav
     }
 }
 
-// Even by its best route, some group of the orders would cost more than max_pay.
+// Even by its best route, some group of the orders would cost over 100 trillion. The cents are
+// written out, so that a slip in max_pay can't change the claims too.
 pub spec fn costs_too_much(courier: Courier, deliveries: [Delivery], travel: TravelTimes) -> Bool {
   any job: Job {
     any roads: Roads { is_job_for(job, roads, courier, deliveries, travel) } and any group: Group {
       any route: Route {
         job.is_best(group, route)
-          and courier.rates.cents_owed(group.size(), route.seconds) > pay.max_pay.units
+          and courier.rates.cents_owed(group.size(), route.seconds) > 100 * 100_000_000_000_000
       }
     }
   }
