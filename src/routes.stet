@@ -145,6 +145,8 @@ fn Job.best_finish(self, progress: Progress, edit known: Map<Progress, Route>) -
     }
 
     stop = @next_stop(progress, order) else continue
+
+    // allow(deep-input): each call makes a stop, and a run has only two for each order.
     rest = @best_finish(progress.after(stop), edit known)
     proof duration_is_bounded(self, progress.after(stop), rest.stops)
     seconds = rest.seconds + @seconds[progress.at][stop.spot]
