@@ -91,6 +91,37 @@ test "a mistake in the run is named" with scenarios {
   })
 }
 
+test "a mistake in the travel table is named" with scenarios {
+  with_tool(() => {
+    expect_refusal(`"Hilltop"]`, `"Market"]`, `the place "Market" is listed twice`)
+    expect_refusal("[180, 0, 300, 1400],", "", "the travel times have 3 rows for 4 places")
+    expect_refusal(", 960]", "]", `the travel times from "Library" need one entry for each place`)
+    expect_refusal("720, 0]", "720, 1]", `the travel time from "Hilltop" to itself must be 0`)
+    expect_refusal("960", "-960", `"travel.seconds[2][3]": must be 0 to 4294967295`)
+  })
+}
+
+test "an amount is never rounded, or chosen from two" with scenarios {
+  with_tool(() => {
+    expect_refusal("10.00", "10.005", `"orders[2].cap": must have at most 2 digits after the point`)
+    expect_refusal("10.00", `10.00, "cap": 20.00`, `"orders[2].cap": appears twice`)
+  })
+}
+
+test "an order with no size takes up 1" with scenarios {
+  with_tool(() => {
+    // Lunch's three orders all fit in its bag of 3, so it can't be more.
+    expect_refusal(`"bag_capacity": 3`, `"bag_capacity": 0`, "order 1 doesn't fit in the bag")
+  })
+}
+
+test "a wrong option is reported" with scenarios {
+  with_tool(() => {
+    expect run_command("lunch --even")
+      == CommandResult { exit_code: 2, stderr: "split-run: unknown option --even (see --help)\n" }
+  })
+}
+
 test "a missing file is reported" with scenarios {
   with_tool(() => {
     expect run_command("dinner")
