@@ -77,6 +77,6 @@ The proofs begin at a `Run` and stop at the `Bill` and its statements. A build t
 
 ## What's only tested
 - Who gets a spare cent, which of two equally quick routes is taken, and the order in which restaurants are listed. Whole bills are compared, to the cent and stop by stop, with a brute-force model that tries every route and every order of joining.
-- That no order on a round trip pays more than it would alone.
+- That no order on a round trip pays more than it would alone. A restaurant with several orders can, as [NOTES.md](NOTES.md) explains.
 - The command: reading the JSON, printing the tables and routes, the wording of its errors, and its exit codes.
 - That another project can add the library, and run the example above.

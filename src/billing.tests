@@ -55,3 +55,27 @@ test "one-way orders in opposite directions show a loss" {
 
   expect split(run).statements().map(statement => statement.saving()) == [-1.50, -1.50]
 }
+
+// Any two of the three orders fill the bag, so each pays a third of the two trips.
+test "even on a round trip, a restaurant with several orders can pay more than alone" {
+  var run = from_market([to("Near"), to("Near"), to("Near", restaurant: "Bakery")])
+  run.courier.round_trip = true
+  run.courier.bag_capacity = 2
+  expect split(run).statements() == [
+    Statement { restaurant: "Diner", orders: [0, 1], alone: 6, share: 8, charge: 8 },
+    Statement { restaurant: "Bakery", orders: [2], alone: 6, share: 4, charge: 4 },
+  ]
+}
+
+test "one-way orders to the same door show a loss if they can't share the bag" {
+  var run = from_market([to("Near"), to("Near", restaurant: "Bakery")])
+  run.courier.bag_capacity = 1
+  expect split(run).statements().map(statement => statement.saving()) == [-1.50, -1.50]
+}
+
+test "one restaurant can get a spare cent for each of its orders" {
+  var run =
+    from_market(List.filled(3, to("Near")) + List.filled(3, to("Near", restaurant: "Bakery")))
+  run.courier.rates.per_run = 0.03
+  expect split(run).statements().map(statement => statement.charge) == [1.53, 1.50]
+}
