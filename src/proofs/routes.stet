@@ -63,12 +63,8 @@ proof fn has_a_next_stop(job: Job, progress: Progress) {
   require job.has_orders_of(progress), not progress.is_done()
   claim any order in 0..job.trips.size { job.next_stop(progress, order) is not none }
 
-  groups.same_members(progress.waiting, nobody)
-
   // With nothing to deliver, the bag has room for any order that's waiting.
-  prove job.exact_load(nobody) == 0 by {
-    prove every order: OrderId { not nobody.has(order) }
-  }
+  prove job.exact_load(nobody) == 0
 }
 
 proof fn duration_is_bounded(job: Job, progress: Progress, stops: [Stop]) {
@@ -230,6 +226,7 @@ proof fn best_from_the_outset(job: Job, group: Group, route: Route) {
   prove every stops: List<Stop> {
     job.serves(group, stops) == job.can_follow(job.outset(group), stops)
   } by {
+    // Counting a whole route's stops comes to the same as checking them one at a time.
     serves_from_the_outset(job, group, stops)
   }
 }
