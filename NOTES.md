@@ -1,7 +1,7 @@
 # Notes
 
 ## Open questions
-- **Is the limit six orders or six restaurants?** It's taken as six orders. A restaurant may have several of them, and each takes its own share. So a seventh order is refused, even if there are only two restaurants. Six restaurants would still need some limit on orders, since each one at least triples the search for routes.
+- **Is the limit six orders or six restaurants?** It's taken as six orders. A restaurant may have several of them, and each takes its own share. So a seventh order is refused, even if there are only two restaurants. Six restaurants would still need some limit on orders, since each one can triple the search for routes.
 - **What is a contract cap, and who pays what it cuts off?** It's taken as the most that one order may be charged, so a restaurant with two orders capped at 10.00 can pay 20.00. The cooperative's subsidy pays the rest, so one restaurant's contract never raises another's bill. The alternatives are one cap on a restaurant's whole statement, and passing what's cut off to the others first.
 - **May sharing cost a restaurant more than riding alone?** It can on a one-way run, as when orders lead in opposite directions or can't share the bag. A restaurant with several orders can lose on a round trip too: if its two orders fill the bag for 6.00, and another restaurant's order to the same door forces a second trip, it pays 8.00 and the other 4.00. The spec only asks to show the price alone, so the bill shows the loss, and only a cap limits it. The alternative is to charge at most the price alone, and have the subsidy pay the rest.
 
